@@ -1,0 +1,133 @@
+// A row of deep pixels: the order of its samples, and which of them a merge discards.
+import ./numbers { Number, Opacity }
+
+// One layer of the pixel in column x. `color` has a value for each of the image's channels, already
+// multiplied by the opacity.
+pub data Sample { x: i32, depth: Number, opacity: Opacity, color: List<Number> }
+
+// Samples are ordered by their fields, from first to last. Every field counts, so only identical
+// samples tie, and where a sample came from can't affect its place.
+Sample is Ordered
+
+fn comes_before(a: Sample, b: Sample) -> Bool { a < b }
+
+pub fn Sample.is_opaque(self) -> Bool { @opacity == 1.0 }
+
+pub fn Sample.hides(self, other: Sample) -> Bool {
+  @x == other.x and @is_opaque() and @depth < other.depth
+}
+
+// The samples of all the pixels in a row, in one list.
+pub type Row { pub readonly samples: List<Sample> }
+  claim @samples.sorted(comes_before)
+
+// A row's pixels run from left to right, and each pixel's samples from near to far.
+pub proof fn runs_from_near_to_far(row: Row, earlier: Int, later: Int) {
+  require 0 <= earlier < later < row.samples.size
+
+  spec first = row.samples[earlier]
+  spec second = row.samples[later]
+  claim first.x < second.x or (first.x == second.x and first.depth <= second.depth)
+}
+
+// Puts the samples in order, and keeps them all.
+pub fn Row.new(take samples: List<Sample>) -> Row {
+  claim is_permutation(result.samples, old samples)
+
+  samples.sort_with(comes_before)
+  Row { samples }
+}
+
+// Returns none unless the samples are in order already.
+pub fn Row.of_sorted(take samples: List<Sample>) -> Row? {
+  claim (result is not none) == (old samples).sorted(comes_before)
+  claim if result is some(row) { identical(row.samples, old samples) }
+
+  for at in 1..samples.size {
+    invariant samples[..min(at, samples.size)].sorted(comes_before)
+
+    if comes_before(samples[at], samples[at - 1]) { return none }
+  }
+
+  Row { samples }
+}
+
+// Returns the samples of the pixel in column x.
+pub fn Row.pixel(self, x: i32) -> List<Sample> { @samples.filter(sample => sample.x == x) }
+
+spec fn is_hidden(sample: Sample, samples: [Sample]) -> Bool {
+  any other in samples {
+    other.x == sample.x and other.opacity == 1.0 and other.depth < sample.depth
+  }
+}
+
+// Makes one row of the samples that several images have in it.
+pub fn merge(take samples: List<Sample>) -> Row {
+  // The row has exactly the samples that no fully opaque one is strictly nearer than.
+  claim is_permutation(
+    result.samples,
+    (old samples).filter(sample => not is_hidden(sample, old samples)),
+  )
+
+  without_hidden(Row(samples))
+}
+
+fn without_hidden(row: Row) -> Row {
+  claim identical(result.samples, row.samples.filter(sample => not is_hidden(sample, row.samples)))
+
+  samples = row.samples
+  var kept = List<Sample>()
+  var blocker: Size? = none  // The last opaque sample that was kept.
+  for at, sample in samples {
+    invariant identical(kept, samples[..at].filter(each => not is_hidden(each, samples)))
+    invariant if blocker is some(wall) { wall < at and samples[wall].is_opaque() }
+    invariant every earlier in samples[..at] {
+      if earlier.is_opaque() {
+        blocker is some(wall)
+          and (earlier.x < samples[wall].x
+            or (earlier.x == samples[wall].x and samples[wall].depth <= earlier.depth))
+      }
+    }
+
+    if blocker is some(wall) and samples[wall].hides(sample) { continue }
+    if sample.is_opaque() { blocker = at }
+    kept.push(sample)
+  }
+
+  Row { samples: kept }
+}
+
+// The order that samples arrive in makes no difference to a merge.
+pub proof fn arrival_order_is_ignored(a: List<Sample>, b: List<Sample>) {
+  require is_permutation(a, b)
+
+  claim identical(merge(a), merge(b))
+
+  spec sorted = Row(b).samples
+  prove every i in 1..sorted.size {
+    comes_before(sorted[i - 1], sorted[i]) or identical(sorted[i - 1], sorted[i])
+  } by {
+    only_identical_samples_tie(sorted[i - 1], sorted[i])
+  }
+
+  permutation_sorted(Row(a).samples, sorted, comes_before)
+}
+
+proof fn only_identical_samples_tie(a: Sample, b: Sample) {
+  claim comes_before(a, b) or comes_before(b, a) or identical(a, b)
+}
+
+// A merge never punches a hole in the picture: it keeps whatever is at the front of each pixel.
+pub proof fn front_is_kept(samples: List<Sample>, front: Sample) {
+  require samples.count_of(front) > 0
+  require every other in samples { other.x != front.x or front.depth <= other.depth }
+
+  claim merge(samples).samples.count_of(front) == samples.count_of(front)
+}
+
+// No amount of smoke discards anything.
+pub proof fn smoke_hides_nothing(samples: List<Sample>) {
+  require every sample in samples { sample.opacity < 1.0 }
+
+  claim is_permutation(merge(samples).samples, samples)
+}

@@ -1,0 +1,35 @@
+fn sample(depth: Number, opacity: Opacity, red: Number = 0.0, x: i32 = 0) -> Sample {
+  Sample { x, depth, opacity, color: [red] }
+}
+
+test "samples are ordered by column, depth, opacity and then color" {
+  in_order: List<Sample> = [
+    sample(9.0, 0.5, x: -1),
+    sample(-2.0, 0.5),
+    sample(3.0, 0.25, 0.75),
+    sample(3.0, 0.5, 0.125),
+    sample(3.0, 0.5, 0.25),
+    sample(10.0, 0.0),
+  ]
+  expect Row(in_order.reversed()).samples == in_order
+  expect Row.of_sorted(in_order)?.samples == in_order
+  expect Row.of_sorted(in_order.reversed()) is none
+}
+
+test "a wall hides what's behind it, but not what's in front of it or level with it" {
+  kept: List<Sample> = [sample(1.0, 0.5), sample(2.0, 0.5), sample(2.0, 1.0), sample(2.0, 1.0, 0.5)]
+  expect merge([sample(2.0000002, 0.5), sample(7.0, 1.0)] + kept).samples == kept
+}
+
+test "a wall hides nothing in the next pixel" {
+  samples: List<Sample> = [sample(1.0, 1.0), sample(2.0, 1.0, x: 1)]
+  expect merge(samples).samples == samples
+  expect merge(samples).pixel(1) == [sample(2.0, 1.0, x: 1)]
+}
+
+test "what's nearly opaque hides nothing, even in many layers" {
+  samples = List.filled(100, sample(1.0, 0.99999994)) + [sample(2.0, 1.0)]
+  expect merge(samples).samples == samples
+}
+
+test "an empty row stays empty" { expect merge([]).samples.is_empty() }
