@@ -1,0 +1,84 @@
+// What an image covers, and how to fit images with different rectangles and channels together.
+import ./rows { Sample }
+
+// All four edges are inside the rectangle. y grows downward.
+pub data Rectangle { left: i32, top: i32, right: i32, bottom: i32 }
+  where left <= right and top <= bottom
+
+pub fn Rectangle.of(left: i32, top: i32, right: i32, bottom: i32) -> Rectangle? {
+  if left <= right and top <= bottom { Rectangle { left, top, right, bottom } } else { none }
+}
+
+pub fn Rectangle.contains(self, x: i32, y: i32) -> Bool {
+  @left <= x <= @right and @top <= y <= @bottom
+}
+
+const name_characters = ascii_set_where(c => c.is_letter() or c.is_digit() or c is '_' | '.' | '-')
+
+// These names need no quoting in text or in a table, and can't be confused with another column's.
+pub fn is_channel_name(name: Str) -> Bool {
+  name.size > 0
+    and name[0].is_letter()
+    and name.bytes.all(c => name_characters.has(c))
+    and name is not "x" | "y" | "depth" | "opacity"
+}
+
+// The channels are sorted by name, so that it doesn't matter which file brought each one.
+pub data Header { rectangle: Rectangle, channels: List<Text> }
+
+// Returns the header of the image that these would merge into.
+pub fn union(headers: [Header]) -> Header {
+  require headers.size > 0
+
+  // No pixel and no channel is left out, and no channel is made up.
+  claim every header in headers { encloses(result.rectangle, header.rectangle) }
+  claim every name: Text {
+    result.channels.has(name) == headers.any(header => header.channels.has(name))
+  }
+
+  var rectangle = headers[0].rectangle
+  for header in headers { rectangle = around(rectangle, header.rectangle) }
+
+  var channels = headers.flat_map(header => header.channels).sorted()
+  channels.dedup()
+  Header { rectangle, channels }
+}
+
+spec fn encloses(outer: Rectangle, inner: Rectangle) -> Bool {
+  outer.contains(inner.left, inner.top) and outer.contains(inner.right, inner.bottom)
+}
+
+fn around(a: Rectangle, b: Rectangle) -> Rectangle {
+  Rectangle {
+    left: min(a.left, b.left),
+    top: min(a.top, b.top),
+    right: max(a.right, b.right),
+    bottom: max(a.bottom, b.bottom),
+  }
+}
+
+// Rearranges colors from one list of channels to another. A channel that a sample lacks gets 0.
+pub fn with_channels(samples: [Sample], from: [Text], to: [Text]) -> List<Sample> {
+  require every sample in samples { sample.color.size == from.size }
+
+  claim result.size == samples.size
+  claim every i, sample in samples { is_rearranged(sample, result[i], from, to) }
+
+  sources = to.map(name => from.find(name))
+  samples.map(sample => Sample {
+    x: sample.x,
+    depth: sample.depth,
+    opacity: sample.opacity,
+    color: sources.map(source => if source is some(at) { sample.color[at] } else { 0.0 }),
+  })
+}
+
+spec fn is_rearranged(was: Sample, now: Sample, from: [Text], to: [Text]) -> Bool {
+  now.x == was.x
+    and now.depth == was.depth
+    and now.opacity == was.opacity
+    and now.color.size == to.size
+    and every i, name in to {
+      now.color.get(i) == if from.find(name) is some(at) { was.color.get(at) } else { some(0.0) }
+    }
+}
