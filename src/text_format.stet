@@ -1,0 +1,139 @@
+// An image as text:
+//
+//     rectangle LEFT TOP RIGHT BOTTOM
+//     channels NAME...
+//     X Y DEPTH OPACITY COLOR...
+//
+// There's a line for each sample, in any order. A # starts a comment.
+import ./headers { Header, Rectangle }
+import ./numbers { Number }
+import ./rows { Row, Sample }
+
+// `rows` has the rows that hold samples, from top to bottom, each with its y.
+pub data Image { header: Header, rows: List<(i32, Row)> }
+
+pub type Problem =
+  | no_rectangle
+  | inside_out
+  | no_channels
+  | bad_channel(Text)
+  | repeated_channel(Text)
+  | wrong_count(expected: Int, found: Int)
+  | bad_coordinate(Text)
+  | outside(x: i32, y: i32)
+  | bad_number(Text)
+  | bad_opacity(Text)
+
+pub data Mistake { line_number: Int, problem: Problem }
+
+pub Mistake is Shown {
+  fn text(self) -> LogLine { "line {@line_number}: {message(@problem)}" }
+}
+
+fn message(problem: Problem) -> LogLine {
+  match problem {
+    :no_rectangle => "expected `rectangle LEFT TOP RIGHT BOTTOM`"
+    :inside_out => "a rectangle needs LEFT <= RIGHT and TOP <= BOTTOM"
+    :no_channels => "expected `channels NAME...`"
+    :bad_channel(name) => "{name} can't name a channel: use a letter and then letters, digits, _ . or -, but not x, y, depth or opacity"
+    :repeated_channel(name) => "the channel {name} is listed twice"
+    :wrong_count(expected, found) => "expected {expected} values (x, y, depth, opacity and one for each channel), but found {found}"
+    :bad_coordinate(word) => "{word} isn't a whole number that fits in 32 bits"
+    :outside(x, y) => "the pixel ({x}, {y}) is outside the rectangle"
+    :bad_number(word) => "{word} isn't a number that fits in a 32-bit float"
+    :bad_opacity(word) => "{word} isn't an opacity from 0 to 1"
+  }
+}
+
+// Reads an image, and puts its channels and samples in order. Hidden samples are kept.
+pub fn parse(text: Str) -> Image {
+  var lines = Lines { all: text.trim_prefix("\u{feff}").lines() }
+  parse_lines(edit lines) catch problem { fail Mistake { line_number: lines.number, problem } }
+}
+
+type Lines { all: List<Str>, number: Size = 0 }
+
+// Returns the words of the next line that has any.
+fn Lines.next_words(edit self) -> List<Text>? {
+  while @number < @all.size {
+    (content, _) = @all[@number].cut('#')
+    @number += 1
+    if not content.is_blank() { return content.words().map(word => copy word) }
+  }
+
+  @number += 1  // Whatever is missing belongs after the last line.
+  none
+}
+
+fn parse_lines(edit lines: Lines) -> Image {
+  rectangle = parse_rectangle(lines.next_words() else fail Problem.no_rectangle)
+  listed = parse_channels(lines.next_words() else fail Problem.no_channels)
+
+  var by_row = Map<i32, List<Sample>>()
+  while lines.next_words() is some(words) {
+    (y, sample) = parse_sample(words, listed.size)
+    if not rectangle.contains(sample.x, y) { fail Problem.outside(sample.x, y) }
+    by_row.get_or_insert(y, []).push(sample)
+  }
+
+  channels = listed.sorted()
+  var filled =
+    by_row.map((y, samples) => (y, Row(headers.with_channels(samples, listed, channels))))
+  filled.sort_by(((y, _)) => y)
+  Image { header: Header { rectangle, channels }, rows: filled }
+}
+
+fn parse_rectangle(words: [Text]) -> Rectangle {
+  ["rectangle", left, top, right, bottom] = words else fail Problem.no_rectangle
+  Rectangle.of(coordinate(left), coordinate(top), coordinate(right), coordinate(bottom))
+    else fail Problem.inside_out
+}
+
+fn parse_channels(words: [Text]) -> List<Text> {
+  if words is not ["channels", ..] { fail Problem.no_channels }
+
+  var names = Set<Text>()
+  for name in words[1..] {
+    if not headers.is_channel_name(name) { fail Problem.bad_channel(name) }
+    if not names.add(name) { fail Problem.repeated_channel(name) }
+  }
+
+  names.keys()
+}
+
+fn parse_sample(words: [Text], channel_count: Size) -> (i32, Sample) {
+  expected = 4 + channel_count
+  if words.size != expected { fail Problem.wrong_count(expected, words.size) }
+
+  x = coordinate(words[0])
+  y = coordinate(words[1])
+  depth = number(words[2])
+  opacity = numbers.parse_opacity(words[3]) else fail Problem.bad_opacity(words[3])
+  (y, Sample { x, depth, opacity, color: words[4..].map(word => number(word)) })
+}
+
+fn coordinate(word: Str) -> i32 {
+  value = word.to_int() else fail Problem.bad_coordinate(word)
+  i32.of(value) else fail Problem.bad_coordinate(word)
+}
+
+fn number(word: Str) -> Number { numbers.parse(word) else fail Problem.bad_number(word) }
+
+// Returns the lines that an image starts with.
+pub fn header_text(header: Header) -> Text {
+  Rectangle { left, top, right, bottom } = header.rectangle
+  names = header.channels.map(name => " {name}").join("")
+  "rectangle {left} {top} {right} {bottom}\nchannels{names}\n# x y depth opacity{names}\n"
+}
+
+// Returns a line for each sample. The numbers read back exactly.
+pub fn row_text(y: i32, row: Row) -> Text {
+  var text = ""
+  for sample in row.samples {
+    text.add("{sample.x} {y} {sample.depth} {sample.opacity}")
+    for value in sample.color { text.add(" {value}") }
+    text.push('\n')
+  }
+
+  text
+}
