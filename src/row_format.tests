@@ -1,0 +1,53 @@
+const half = 0x3f00_0000
+const one = 0x3f80_0000
+const two = 0x4000_0000
+
+fn words(values: [u32]) -> List<u8> { values.flat_map(value => copy value.le_bytes()[..]) }
+
+test "the format, worked by hand" {
+  row = Row([
+    Sample { x: -1, depth: 1.0, opacity: 0.5, color: [2.0] },
+    Sample { x: -1, depth: 2.0, opacity: 1.0, color: [0.0] },
+    Sample { x: 7, depth: 0.5, opacity: 0.0, color: [1.0] },
+  ])
+  bytes = words([2, 0xffff_ffff, 2, 7, 3, one, half, two, two, one, 0, half, 0, one])
+  expect encode(row, 1) == bytes
+  expect decode(bytes, 1) == row
+}
+
+test "any row reads back" (drawn: List<(i8, Number, Opacity, Number, Number)>) {
+  row = Row(drawn.map(((x, depth, opacity, a, b)) => Sample { x, depth, opacity, color: [a, b] }))
+  expect decode(encode(row, 2), 2) == row
+}
+
+test "counts that don't match the samples are refused" {
+  samples = words([one, half, two, half])
+  expect decode(words([2, 5, 1, 6, 2]) + samples, 0).samples.size == 2
+
+  expect decode(words([1, 5, each(0, 1, 3, 0xffff_ffff)]) + samples, 0) fails :bad_counts
+  expect decode(words([each(0, 9, 0xffff_ffff)]) + samples, 0) fails :bad_counts
+}
+
+test "a pixel that's empty, repeated or out of place is refused" {
+  samples = words([one, half, two, half])
+  expect decode(words([2, 5, each(0, 2), 6, 2]) + samples, 0) fails :bad_counts
+  expect decode(words([2, 5, 1, each(4, 5), 2]) + samples, 0) fails :bad_counts
+}
+
+test "samples that run from far to near are refused" {
+  expect decode(words([1, 5, 2, two, half, one, half]), 0) fails :out_of_order
+}
+
+test "NaN, infinity, negative zero and an opacity above 1 are refused" {
+  bad: u32 = each(0x7fc0_0000, 0x7f80_0000, 0x8000_0000)
+  expect decode(words([1, 5, 1, bad, half, one]), 1) fails :bad_number
+  expect decode(words([1, 5, 1, one, half, bad]), 1) fails :bad_number
+  expect decode(words([1, 5, 1, one, two, one]), 1) fails :bad_number
+}
+
+test "a row with a changed word is refused, or is just what those bytes mean" (at: u8, word: u32) {
+  var values: List<u32> = [2, 5, 2, 7, 3, one, half, two, two, one, 0, half, 0, one]
+  values[Int(at) % values.size] = word
+  row = decode(words(values), 1) catch _ { return }
+  expect encode(row, 1) == words(values)
+}
