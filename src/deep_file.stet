@@ -1,0 +1,193 @@
+// A deep file, which is written and read a row at a time. Numbers are little-endian.
+//
+//     the signature
+//     a header section: the rectangle, and then the channels' names with spaces between them
+//     a section for each row that has samples, from top to bottom (see row_format.stet)
+//     a table section: each of those rows' y (4 bytes) and offset (8 bytes)
+//     the table's offset (8 bytes)
+//
+// Each section ends with its CRC-32, and the next starts right after it. The table comes last so
+// that a merge can write each row as soon as it's made.
+import arrays
+import crc
+import io
+import ./headers { Header, Rectangle }
+import ./row_format
+import ./rows { Row }
+
+const signature = "DEEPPIX1"
+const rectangle_size = 16
+const table_entry_size = 12
+const trailer_size = 8
+const checksum_size = 4
+
+pub type Fault =
+  | not_deep
+  | bad_header
+  | bad_table
+  | bad_checksum(y: i32)
+  | outside_rectangle(y: i32)
+  | bad_row(y: i32, damage: row_format.Damage)
+
+pub data Unreadable { name: Text, fault: Fault }
+
+pub Unreadable is Shown {
+  fn text(self) -> LogLine { "{@name}: {message(@fault)}" }
+}
+
+fn message(fault: Fault) -> LogLine {
+  match fault {
+    :not_deep => "not a deep pixel file"
+    :bad_header => "the header is damaged"
+    :bad_table => "the row offsets are damaged, or the file is cut short"
+    :bad_checksum(y) => "row {y} is damaged: its checksum is wrong"
+    :outside_rectangle(y) => "row {y} is damaged: it has a pixel outside the rectangle"
+    :bad_row(y, damage) => "row {y} is damaged: {damage.message}"
+  }
+}
+
+// ## Writing
+
+// Passes a whole file to `add`. `ys` are the rows that have samples, from top to bottom.
+pub fn write<E>(
+  header: Header,
+  ys: [i32],
+  add: fn([u8]) fails io.Error,
+  make_row: fn(i32) -> Row fails E,
+) {
+  start = concat([signature, sealed(header_bytes(header))])
+  add(start)
+
+  var offset = u64(start.size), offsets = List<u8>()
+  for y in ys {
+    offsets.put_le32(u32.wrap(y))
+    offsets.put_le64(offset)
+    section = sealed(row_format.encode(make_row(y), u32(header.channels.size)))
+    add(section)
+    offset += u64(section.size)
+  }
+
+  add(sealed(offsets))
+  add(offset.le_bytes())
+}
+
+fn header_bytes(header: Header) -> List<u8> {
+  Rectangle { left, top, right, bottom } = header.rectangle
+  var out = List<u8>()
+  for edge in [left, top, right, bottom] { out.put_le32(u32.wrap(edge)) }
+  out.extend(header.channels.join(" "))
+  out
+}
+
+fn sealed(take section: List<u8>) -> List<u8> {
+  checksum = crc.crc32(0, section)
+  section.put_le32(checksum)
+  section
+}
+
+// ## Reading
+
+// Where in the file a row's section is.
+data Place { y: i32, start: Size, end: Size }
+
+// An open file whose header and row offsets have been checked. Each row is checked as it's read.
+pub type Reader { pub readonly header: Header, file: io.File, places: List<Place> }
+
+pub fn open(path: Path) -> Reader {
+  file = io.open(path)
+  (header, places) = read_layout(file) catch Fault(fault) {
+    fail Unreadable { name: file.name, fault }
+  }
+
+  Reader { header, file, places }
+}
+
+pub fn Reader.name(self) -> Str { @file.name }
+
+// Returns the rows that have samples, from top to bottom.
+pub fn Reader.ys(self) -> List<i32> { @places.map(place => place.y) }
+
+// A row that the file doesn't store is empty, even if it's outside the rectangle.
+pub fn Reader.row(self, y: i32) -> Row {
+  at = @places.partition_point(place => place.y < y)
+  if @places.get(at) is some(place) and place.y == y {
+    return @read_row(place) catch Fault(fault) { fail Unreadable { name: @name(), fault } }
+  }
+
+  Row([])
+}
+
+fn Reader.read_row(self, place: Place) -> Row {
+  y = place.y
+  section = read_section(@file, place.start, place.end) else fail Fault.bad_checksum(y)
+  row = row_format.decode(section, u32(@header.channels.size)) catch damage {
+    fail Fault.bad_row(y, damage)
+  }
+
+  if not row.samples.all(sample => @header.rectangle.contains(sample.x, y)) {
+    fail Fault.outside_rectangle(y)
+  }
+
+  row
+}
+
+fn read_layout(file: io.File) -> (Header, List<Place>) {
+  found = file.read_exact(0, signature.size) else fail Fault.not_deep
+  if found != signature.bytes { fail Fault.not_deep }
+
+  table_end = file.size() - trailer_size
+  trailer = file.read_exact(table_end, trailer_size) else fail Fault.bad_table
+  table_start = Size.of(trailer.load_le64(0)) else fail Fault.bad_table
+  offsets = read_section(file, table_start, table_end) else fail Fault.bad_table
+  places = parse_table(offsets, table_start) else fail Fault.bad_table
+
+  header_end = places.first()?.start else table_start
+  section = read_section(file, signature.size, header_end) else fail Fault.bad_header
+  header = parse_header(section) else fail Fault.bad_header
+  if not places.all(place => header.rectangle.top <= place.y <= header.rectangle.bottom) {
+    fail Fault.bad_table
+  }
+
+  (header, places)
+}
+
+// Returns the section without its checksum, or none if that's missing or wrong.
+fn read_section(file: io.File, start: Size, end: Int) -> List<u8>? {
+  size = end - start - checksum_size
+  if size < 0 { return none }
+
+  var section = try file.read_exact(start, end - start)
+  checksum = section.load_le32(size)
+  section.truncate(size)
+  if crc.crc32(0, section) == checksum { section } else { none }
+}
+
+fn parse_table(offsets: [u8], table_start: Size) -> List<Place>? {
+  if offsets.size % table_entry_size != 0 { return none }
+
+  // Each row ends where the next starts, so this works from the bottom up.
+  var places = List<Place>(), end = table_start
+  for i in reverse 0..offsets.size / table_entry_size {
+    y = i32.wrap(offsets.load_le32(i * table_entry_size))
+    start = try Size.of(offsets.load_le64(i * table_entry_size + 4))
+    if start >= end or (places.last() is some(below) and y >= below.y) { return none }
+    places.push(Place { y, start, end })
+    end = start
+  }
+
+  places.reversed()
+}
+
+fn parse_header(section: [u8]) -> Header? {
+  if section.size < rectangle_size { return none }
+
+  [left, top, right, bottom] = arrays.map([0, 4, 8, 12], at => i32.wrap(section.load_le32(at)))
+  rectangle = try Rectangle.of(left, top, right, bottom)
+  channels: List<Text> = (try section[rectangle_size..].utf8()).words().map(name => copy name)
+  if not channels.all(headers.is_channel_name) { return none }
+  for i in 1..channels.size {
+    if channels[i - 1] >= channels[i] { return none }
+  }
+
+  Header { rectangle, channels }
+}

@@ -1,0 +1,95 @@
+import system { FakeDisk }
+import ./rows { Sample }
+
+with Fs, Disk, FileInfo, FileControl = FakeDisk.new()
+
+fn example_header() -> Header {
+  Header { rectangle: Rectangle { left: -1, top: -2, right: 3, bottom: 4 }, channels: ["B", "R"] }
+}
+
+fn example_row(x: i32) -> Row {
+  Row([Sample { x, depth: 2.0, opacity: 0.5, color: [0.0, 1.0] }])
+}
+
+// Each row has one sample, whose x is the row's y.
+fn file_bytes(header: Header, ys: [i32]) -> List<u8> {
+  var out = List<u8>()
+  write(header, ys, piece => out.extend(piece), y => example_row(y))
+  out
+}
+
+fn opened(contents: [u8]) -> Reader {
+  Fs.files["a.deep"] = contents
+  open("a.deep")
+}
+
+fn read_every_row(contents: [u8]) -> List<Row> {
+  reader = opened(contents)
+  reader.ys().map(y => reader.row(y))
+}
+
+test "a file reads back, and the rows that it doesn't store are empty" {
+  reader = opened(file_bytes(example_header(), [-1, 1, 3]))
+  expect reader.header == example_header()
+  expect reader.ys() == [-1, 1, 3]
+  for y in reader.ys() { expect reader.row(y) == example_row(y) }
+  expect reader.row(each(-9, 0, 2, 4, 9)).samples.is_empty()
+}
+
+test "a file may have no samples and no channels" {
+  header = Header { ..example_header(), channels: [] }
+  reader = opened(file_bytes(header, []))
+  expect reader.header == header and reader.ys().is_empty()
+}
+
+test "a change to any bit is noticed" {
+  good = file_bytes(example_header(), [0, 1])
+  for at in 0..good.size {
+    for bit in 0..8 {
+      var damaged = copy good
+      damaged[at] ^= u8(1 << bit)
+      expect read_every_row(damaged) fails Unreadable { .. }
+    }
+  }
+}
+
+test "a file that's cut short anywhere, or has grown, is refused" {
+  good = file_bytes(example_header(), [0, 1])
+  for size in 0..good.size { expect opened(good[..size]) fails Unreadable { .. } }
+  expect opened(good + good) fails Unreadable { fault: :bad_table, .. }
+}
+
+// The rest have good checksums, as files from a faulty renderer would.
+
+test "rows that are repeated, out of order or outside the rectangle are refused" {
+  ys: [i32; 2] = each([1, 1], [2, 1], [-3, 1], [1, 5])
+  expect opened(file_bytes(example_header(), ys)) fails Unreadable { fault: :bad_table, .. }
+}
+
+test "a pixel outside the rectangle is refused" {
+  y: i32 = each(-2, 4)
+  expect read_every_row(file_bytes(example_header(), [y])) fails Unreadable {
+    fault: :outside_rectangle(_),
+    ..,
+  }
+}
+
+test "channels that are repeated, out of order or badly named are refused" {
+  header = Header { ..example_header(), channels: ["G", each("G", "B", "a,b")] }
+  expect opened(file_bytes(header, [])) fails Unreadable { fault: :bad_header, .. }
+}
+
+test "a row whose counts are wrong is refused" {
+  var contents = file_bytes(example_header(), [1])
+  place = opened(contents).places[0]
+  var row = copy contents[place.start..place.end - checksum_size]
+  row.store_le32(8, 2)
+  contents[place.start..place.end].copy_from(sealed(row))
+
+  _ = read_every_row(contents) catch Unreadable(e) {
+    expect e.text().unquoted() == "\"a.deep\": row 1 is damaged: its counts don't match its samples"
+    return
+  }
+
+  expect false
+}
