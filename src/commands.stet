@@ -2,6 +2,8 @@
 import error
 import io
 import ./deep_file
+import ./headers { Header }
+import ./rows { Sample }
 import ./text_format
 
 // Reads standard input if there's no `source`.
@@ -12,6 +14,24 @@ pub fn build(source: Path?, out: Path) {
 
   by_y = Map.of_pairs(image.rows)
   io.save_or_print(out, add => deep_file.write(image.header, by_y.keys(), add, y => by_y[y]))
+}
+
+// Holds only one row of samples in memory at a time.
+pub fn merge(inputs: [Path], out: Path) {
+  refuse_to_overwrite(inputs, out)
+  readers = inputs.map(path => deep_file.open(path))
+  header = headers.union(readers.map(reader => reader.header))
+  var ys = readers.flat_map(reader => reader.ys()).sorted()
+  ys.dedup()
+
+  io.save_or_print(out, add => deep_file.write(header, ys, add, y => {
+    rows.merge(readers.flat_map(reader => samples_in_row(reader, y, header)))
+  }))
+}
+
+// Returns a file's samples in row y, with the channels of the merged image.
+fn samples_in_row(reader: deep_file.Reader, y: i32, merged: Header) -> List<Sample> {
+  headers.with_channels(reader.row(y).samples, reader.header.channels, merged.channels)
 }
 
 pub fn dump(path: Path) {

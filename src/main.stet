@@ -7,7 +7,10 @@ import ./commands
 type Command =
   // make a deep file from text, or from standard input with -
   | build(text: cli.FileOrDash, Output)
-  | dump(file: cli.File)  // print a deep file as the text that `build` reads
+  | merge(files: Files, Output)  // combine deep files, and discard the samples that are hidden
+  | dump(file: cli.File)         // print a deep file as the text that `build` reads
+
+type Files = List<cli.File> where it.size > 0
 
 data Output {
   out: cli.File,  // the deep file to write
@@ -16,9 +19,12 @@ data Output {
 Command is cli.Cli
 Output is cli.Cli { out as "-o --out FILE" }
 
+fn paths_of(files: Files) -> List<Path> { files.map(file => file.path()) }
+
 fn run(command: Command) {
   match command {
     :build(text, output) => commands.build(text.path(), output.out.path())
+    :merge(files, output) => commands.merge(paths_of(files), output.out.path())
     :dump(file) => commands.dump(file.path())
   }
 }

@@ -1,6 +1,7 @@
 // These tests run the real main on a simulated machine.
 import server/scenarios {
-  CommandResult, check_all_or_nothing, read_file, read_file_bytes, run_command, write_file,
+  CommandResult, check_all_or_nothing, check_concurrent, read_file, read_file_bytes, run_command,
+  write_file,
 }
 
 const smoke = """
@@ -87,5 +88,154 @@ test "a missing file, the wrong kind of file, and a wrong command line" with sce
     expect run_command("dump smoke.txt") == refused("\"smoke.txt\": not a deep pixel file")
     expect run_command(each("", "paint", "build smoke.txt")).exit_code == 2
     expect run_command("--help").stdout.contains("usage")
+  })
+}
+
+// ## merge
+
+test "a character stands in the smoke" with scenarios {
+  with_tool(() => {
+    expect run_command("merge smoke.deep actor.deep -o shot.deep") == CommandResult {}
+    expect run_command("dump shot.deep") == printed("""
+      rectangle 0 0 1 1
+      channels B G R
+      # x y depth opacity B G R
+      0 0 2 0.5 0 0.125 0.25
+      0 0 5 1 1 0 0.5
+      1 0 5 0.25 0 0.125 0.125
+      0 1 5 1 0 0 0.75
+      """)
+  })
+}
+
+test "rectangles at the far corners merge into a small file" with scenarios {
+  with_tool(() => {
+    for name in ["2147483647", "-2147483648"] {
+      text = "rectangle {name} {name} {name} {name}\nchannels\n{name} {name} 1 1"
+      expect run_command("build - -o at{name}", input: text) == CommandResult {}
+    }
+
+    expect run_command("merge at2147483647 at-2147483648 -o far") == CommandResult {}
+    expect read_file_bytes("far")?.size == 112
+    expect run_command("dump far") == printed("""
+      rectangle -2147483648 -2147483648 2147483647 2147483647
+      channels
+      # x y depth opacity
+      -2147483648 -2147483648 1 1
+      2147483647 2147483647 1 1
+      """)
+  })
+}
+
+test "a merge won't overwrite an input, and needs at least one" with scenarios {
+  with_tool(() => {
+    expect run_command("merge smoke.deep actor.deep -o actor.deep")
+      == refused("\"actor.deep\": the output can't be one of the inputs")
+    expect run_command("merge -o shot.deep").exit_code == 2
+  })
+}
+
+test "damage in an input's last row stops the merge, and leaves no output" with scenarios {
+  with_tool(() => {
+    var contents = read_file_bytes("actor.deep") else panic("it was just built")
+    contents[contents.size - 44] ^= 1
+    write_file("actor.deep", contents)
+    expect run_command("merge smoke.deep actor.deep -o shot.deep")
+      == refused("\"actor.deep\": row 1 is damaged: its checksum is wrong")
+    expect read_file_bytes("shot.deep") is none
+  })
+}
+
+test "whatever fails, a merge leaves the old file or the new one" with scenarios {
+  with_tool(() => {
+    expect run_command("merge smoke.deep -o shot.deep") == CommandResult {}
+    check_all_or_nothing("merge smoke.deep actor.deep -o shot.deep", reads: ["dump shot.deep"])
+  })
+}
+
+test "a merge beside another command acts as if one ran after the other" with scenarios {
+  other = each("build smoke.txt -o actor.deep", "merge smoke.deep -o shot.deep")
+  with_tool(() => {
+    check_concurrent("merge smoke.deep actor.deep -o shot.deep", other, reads: ["dump shot.deep"])
+  })
+}
+
+// ## A plain model
+// It works in whole quarters and uses none of the program's code. With so few values, samples often
+// share a pixel and tie.
+
+type Few = Int where 0 <= it <= 2
+
+data Drawn { x: Few, y: Few, depth: Few, halves_opaque: Few, quarters: [Few; 3] }
+data Element { shift: Few, has_channel: [Bool; 3], drawn: List<Drawn> }
+
+// x, y, depth, opacity in halves, and the colors in quarters.
+type Line = (Int, Int, Int, Int, [Int; 3])
+
+const channel_names = ["B", "G", "R"]
+
+fn Element.lines(self) -> List<Line> {
+  @drawn.map(sample => {
+    var color = [0; 3]
+    for i in 0..3 {
+      if @has_channel[i] { color[i] = sample.quarters[i] }
+    }
+
+    (sample.x - @shift, sample.y + @shift, sample.depth - 1, sample.halves_opaque, color)
+  })
+}
+
+fn line_text(line: Line, channels: [Int]) -> Text {
+  (x, y, depth, halves, color) = line
+  "{x} {y} {depth} {F64(halves) / 2.0}"
+    + channels.map(i => " {F64(color[i]) / 4.0}").join("")
+    + "\n"
+}
+
+fn names_text(channels: [Int]) -> Text { channels.map(i => " {channel_names[i]}").join("") }
+
+// The channels are listed backward, to see that they're matched by name.
+fn Element.text(self) -> Text {
+  channels = [2, 1, 0].filter(i => @has_channel[i])
+  "rectangle {0 - @shift} {@shift} {2 - @shift} {2 + @shift}\nchannels{names_text(channels)}\n"
+    + @lines().map(line => line_text(line, channels)).join("")
+}
+
+fn merged_text(elements: [Element]) -> Text {
+  shifts = elements.map(element => Int(element.shift)).sorted()
+  (least, most) = (shifts[0], shifts[shifts.size - 1])
+  channels = [0, 1, 2].filter(i => elements.any(element => element.has_channel[i]))
+  all = elements.flat_map(element => element.lines())
+  kept = all.filter(line => {
+    not all.any(wall => wall.0 == line.0 and wall.1 == line.1 and wall.3 == 2 and wall.2 < line.2)
+  })
+
+  "rectangle {0 - most} {least} {2 - least} {2 + most}\n"
+    + "channels{names_text(channels)}\n# x y depth opacity{names_text(channels)}\n"
+    + kept.sorted_by(line => (line.1, line)).map(line => line_text(line, channels)).join("")
+}
+
+// Runs a test's commands on a machine where the elements have been built as a, b and c.
+fn with_elements(elements: [Element; 3], scene: fn()) {
+  scenarios.run(main, autostart: false, () => {
+    for i, name in ["a", "b", "c"] {
+      expect run_command("build - -o {name}", input: elements[i].text()) == CommandResult {}
+    }
+
+    scene()
+  })
+}
+
+test "a merge matches the model, in any order and in stages" (elements: [Element; 3])
+    with scenarios {
+  with_elements(elements, () => {
+    expect run_command("merge a b c -o shot") == CommandResult {}
+    expect run_command("dump shot") == CommandResult { stdout: merged_text(elements) }
+
+    expect run_command("merge c a -o ca") == CommandResult {}
+    for inputs in ["c b a", "b c a", "b ca", "shot"] {
+      expect run_command("merge {inputs} -o again") == CommandResult {}
+      expect read_file_bytes("again") == read_file_bytes("shot")
+    }
   })
 }
