@@ -2,6 +2,7 @@
 import error
 import io
 import ./deep_file
+import ./flattening
 import ./headers { Header }
 import ./rows { Sample }
 import ./text_format
@@ -32,6 +33,26 @@ pub fn merge(inputs: [Path], out: Path) {
 // Returns a file's samples in row y, with the channels of the merged image.
 fn samples_in_row(reader: deep_file.Reader, y: i32, merged: Header) -> List<Sample> {
   headers.with_channels(reader.row(y).samples, reader.header.channels, merged.channels)
+}
+
+// Prints the table if there's no `out`.
+pub fn flatten(input: Path, out: Path?, skip_empty: Bool) {
+  if out is some(path) { refuse_to_overwrite([input], path) }
+  reader = deep_file.open(input)
+  header = reader.header
+
+  io.save_or_print(out, add => {
+    add(flattening.column_names(header))
+    if skip_empty {
+      for y in reader.ys() {
+        flattening.write_row(header, y, reader.row(y), skip_empty, add)
+      }
+    } else {
+      for y in header.rectangle.top..=header.rectangle.bottom {
+        flattening.write_row(header, y, reader.row(y), skip_empty, add)
+      }
+    }
+  })
 }
 
 pub fn dump(path: Path) {

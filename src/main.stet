@@ -7,8 +7,9 @@ import ./commands
 type Command =
   // make a deep file from text, or from standard input with -
   | build(text: cli.FileOrDash, Output)
-  | merge(files: Files, Output)  // combine deep files, and discard the samples that are hidden
-  | dump(file: cli.File)         // print a deep file as the text that `build` reads
+  | merge(files: Files, Output)     // combine deep files, and discard the samples that are hidden
+  | flatten(file: cli.File, Table)  // export each pixel's final color as CSV
+  | dump(file: cli.File)            // print a deep file as the text that `build` reads
 
 type Files = List<cli.File> where it.size > 0
 
@@ -16,8 +17,14 @@ data Output {
   out: cli.File,  // the deep file to write
 }
 
+data Table {
+  out: cli.File?,    // write the table here, and not to standard output
+  skip_empty: Bool,  // leave out the pixels that have no samples
+}
+
 Command is cli.Cli
 Output is cli.Cli { out as "-o --out FILE" }
+Table is cli.Cli { out as "-o --out FILE" }
 
 fn paths_of(files: Files) -> List<Path> { files.map(file => file.path()) }
 
@@ -25,6 +32,8 @@ fn run(command: Command) {
   match command {
     :build(text, output) => commands.build(text.path(), output.out.path())
     :merge(files, output) => commands.merge(paths_of(files), output.out.path())
+    :flatten(file, options) =>
+      commands.flatten(file.path(), options.out?.path(), options.skip_empty)
     :dump(file) => commands.dump(file.path())
   }
 }

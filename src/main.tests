@@ -117,6 +117,7 @@ test "rectangles at the far corners merge into a small file" with scenarios {
 
     expect run_command("merge at2147483647 at-2147483648 -o far") == CommandResult {}
     expect read_file_bytes("far")?.size == 112
+    expect run_command("flatten far --skip-empty").stdout.lines().size == 3
     expect run_command("dump far") == printed("""
       rectangle -2147483648 -2147483648 2147483647 2147483647
       channels
@@ -157,6 +158,35 @@ test "a merge beside another command acts as if one ran after the other" with sc
   other = each("build smoke.txt -o actor.deep", "merge smoke.deep -o shot.deep")
   with_tool(() => {
     check_concurrent("merge smoke.deep actor.deep -o shot.deep", other, reads: ["dump shot.deep"])
+  })
+}
+
+// ## flatten
+
+test "the table has every pixel, or just those with samples" with scenarios {
+  with_tool(() => {
+    expect run_command("merge smoke.deep actor.deep -o shot.deep") == CommandResult {}
+    filled = """
+      x,y,opacity,B,G,R
+      0,0,1.000000,0.500000,0.125000,0.500000
+      1,0,0.250000,0.000000,0.125000,0.125000
+      0,1,1.000000,0.000000,0.000000,0.750000
+      """
+    expect run_command("flatten shot.deep --skip-empty") == printed(filled)
+    expect run_command("flatten shot.deep -o shot.csv") == CommandResult {}
+    expect read_file("shot.csv") == "{filled}\n1,1,0.000000,0.000000,0.000000,0.000000\n"
+    expect run_command("flatten shot.deep -o shot.deep")
+      == refused("\"shot.deep\": the output can't be one of the inputs")
+  })
+}
+
+test "the table reaches the last possible pixel" with scenarios {
+  with_tool(() => {
+    last = "2147483647"
+    text = "rectangle 2147483646 {last} {last} {last}\nchannels\n{last} {last} 1 1"
+    expect run_command("build - -o edge", input: text) == CommandResult {}
+    expect run_command("flatten edge")
+      == printed("x,y,opacity\n2147483646,{last},0.000000\n{last},{last},1.000000")
   })
 }
 
@@ -201,10 +231,18 @@ fn Element.text(self) -> Text {
     + @lines().map(line => line_text(line, channels)).join("")
 }
 
-fn merged_text(elements: [Element]) -> Text {
+fn shift_range(elements: [Element]) -> (Int, Int) {
   shifts = elements.map(element => Int(element.shift)).sorted()
-  (least, most) = (shifts[0], shifts[shifts.size - 1])
-  channels = [0, 1, 2].filter(i => elements.any(element => element.has_channel[i]))
+  (shifts[0], shifts[shifts.size - 1])
+}
+
+fn channels_of(elements: [Element]) -> List<Int> {
+  [0, 1, 2].filter(i => elements.any(element => element.has_channel[i]))
+}
+
+fn merged_text(elements: [Element]) -> Text {
+  (least, most) = shift_range(elements)
+  channels = channels_of(elements)
   all = elements.flat_map(element => element.lines())
   kept = all.filter(line => {
     not all.any(wall => wall.0 == line.0 and wall.1 == line.1 and wall.3 == 2 and wall.2 < line.2)
@@ -237,5 +275,35 @@ test "a merge matches the model, in any order and in stages" (elements: [Element
       expect run_command("merge {inputs} -o again") == CommandResult {}
       expect read_file_bytes("again") == read_file_bytes("shot")
     }
+  })
+}
+
+// Paints from far to near, which is the opposite way to the program, and discards nothing.
+fn painted(elements: [Element], x: Int, y: Int) -> List<F64> {
+  lines = elements.flat_map(element => element.lines()).filter(line => line.0 == x and line.1 == y)
+  var values = [0.0; 4]
+  for (_, _, _, halves, color) in reverse lines.sorted() {
+    opacity = F64(halves) / 2.0
+    values[0] = opacity + (1.0 - opacity) * values[0]
+    for i in 0..3 {
+      values[i + 1] = F64(color[i]) / 4.0 + (1.0 - opacity) * values[i + 1]
+    }
+  }
+
+  [values[0]] + channels_of(elements).map(i => values[i + 1])
+}
+
+test "a merged table matches painting every sample" (elements: [Element; 3]) with scenarios {
+  (least, most) = shift_range(elements)
+  var expected = "x,y,opacity{names_text(channels_of(elements)).replace(" ", ",")}\n"
+  for y in least..=2 + most {
+    for x in 0 - most..=2 - least {
+      expected += "{x},{y},{painted(elements, x, y).map(value => value.to_fixed(6)).join(",")}\n"
+    }
+  }
+
+  with_elements(elements, () => {
+    expect run_command("merge a b c -o shot") == CommandResult {}
+    expect run_command("flatten shot") == CommandResult { stdout: expected }
   })
 }

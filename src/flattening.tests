@@ -1,0 +1,30 @@
+import ./numbers { Number, Opacity }
+
+fn sample(depth: Number, opacity: Opacity, red: Number) -> Sample {
+  Sample { x: 0, depth, opacity, color: [red] }
+}
+
+test "each layer shows through those in front of it" {
+  expect cells([sample(1.0, 0.5, 0.25), sample(2.0, 0.75, 0.5)], 1) == "0.875000,0.500000"
+}
+
+test "a clear sample glows without covering anything" {
+  expect cells([sample(1.0, 0.0, 3.0), sample(2.0, 1.0, 0.5)], 1) == "1.000000,3.500000"
+}
+
+test "smoke level with a wall shows over it, and only the first of two level walls shows" {
+  row = Row([sample(1.0, 1.0, 0.75), sample(1.0, 1.0, 0.5), sample(1.0, 0.5, 0.125)])
+  expect cells(row.samples, 1) == "1.000000,0.375000"
+}
+
+test "a sum may be too large for a 32-bit float, or too small to have a sign" {
+  brightest = sample(1.0, 0.0, F32.max_value())
+  expect cells([brightest, brightest], 1)
+    == "0.000000,680564693277057719623408366969033850880.000000"
+  expect cells([sample(1.0, 0.0, -1e-9)], 1) == "0.000000,0.000000"
+}
+
+test "discarding hidden samples doesn't change the color" (drawn: List<(Number, Opacity, Number)>) {
+  samples = drawn.map(((depth, opacity, red)) => sample(depth, opacity, red))
+  expect cells(rows.merge(samples).samples, 1) == cells(Row(samples).samples, 1)
+}
