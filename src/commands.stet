@@ -2,8 +2,9 @@
 import error
 import io
 import ./deep_file
+import ./explaining { Layer }
 import ./flattening
-import ./headers { Header }
+import ./headers { Header, Rectangle }
 import ./rows { Sample }
 import ./text_format
 
@@ -33,6 +34,25 @@ pub fn merge(inputs: [Path], out: Path) {
 // Returns a file's samples in row y, with the channels of the merged image.
 fn samples_in_row(reader: deep_file.Reader, y: i32, merged: Header) -> List<Sample> {
   headers.with_channels(reader.row(y).samples, reader.header.channels, merged.channels)
+}
+
+// Explains a pixel of one file, or of the image that several would merge into.
+pub fn explain(x: i32, y: i32, inputs: [Path]) {
+  readers = inputs.map(path => deep_file.open(path))
+  header = headers.union(readers.map(reader => reader.header))
+  if not header.rectangle.contains(x, y) {
+    Rectangle { left, top, right, bottom } = header.rectangle
+    fail error.other("the pixel ({x}, {y}) is outside the rectangle {left} {top} {right} {bottom}")
+  }
+
+  var layers = List<Layer>()
+  for reader in readers {
+    for sample in samples_in_row(reader, y, header) {
+      if sample.x == x { layers.push(Layer { sample, file: reader.name() }) }
+    }
+  }
+
+  io.write_stdout(explaining.explain(x, y, header.channels, layers))
 }
 
 // Prints the table if there's no `out`.

@@ -7,9 +7,10 @@ import ./commands
 type Command =
   // make a deep file from text, or from standard input with -
   | build(text: cli.FileOrDash, Output)
-  | merge(files: Files, Output)     // combine deep files, and discard the samples that are hidden
+  | merge(files: Files, Output)  // combine deep files, and discard the samples that are hidden
+  | explain(x: i32, y: i32, files: Files)  // list a pixel's layers, and say which are hidden
   | flatten(file: cli.File, Table)  // export each pixel's final color as CSV
-  | dump(file: cli.File)            // print a deep file as the text that `build` reads
+  | dump(file: cli.File)  // print a deep file as the text that `build` reads
 
 type Files = List<cli.File> where it.size > 0
 
@@ -32,6 +33,7 @@ fn run(command: Command) {
   match command {
     :build(text, output) => commands.build(text.path(), output.out.path())
     :merge(files, output) => commands.merge(paths_of(files), output.out.path())
+    :explain(x, y, files) => commands.explain(x, y, paths_of(files))
     :flatten(file, options) =>
       commands.flatten(file.path(), options.out?.path(), options.skip_empty)
     :dump(file) => commands.dump(file.path())

@@ -161,6 +161,46 @@ test "a merge beside another command acts as if one ran after the other" with sc
   })
 }
 
+// ## explain
+
+test "a pixel's layers are listed with their files, in any order of files" with scenarios {
+  files = each("smoke.deep actor.deep", "actor.deep smoke.deep")
+  with_tool(() => {
+    expect run_command("explain 0 0 {files}") == printed("""
+      pixel (0, 0) has 3 layers, from near to far
+      layer  file        depth  opacity  B  G      R     showing
+      1      smoke.deep  2      0.5      0  0.125  0.25  1.000000
+      2      actor.deep  5      1        1  0      0.5   0.500000  opaque
+      3      smoke.deep  8      0.5      0  0.25   0.25  0.000000  hidden by layer 2, so a merge discards it
+      flattened: opacity 1.000000, B 0.500000, G 0.125000, R 0.500000
+      """)
+  })
+}
+
+test "a layer that's level with an opaque one is covered, but kept" with scenarios {
+  with_tool(() => {
+    text = "rectangle -1 -2 0 0\nchannels R\n-1 -2 3 1 0.75\n-1 -2 3 1 0.5"
+    expect run_command("build - -o tie", input: text) == CommandResult {}
+    expect run_command("explain -1 -2 tie") == printed("""
+      pixel (-1, -2) has 2 layers, from near to far
+      layer  file  depth  opacity  R     showing
+      1      tie   3      1        0.5   1.000000  opaque
+      2      tie   3      1        0.75  0.000000  covered by layer 1, but level with it, so a merge keeps it
+      flattened: opacity 1.000000, R 0.500000
+      """)
+  })
+}
+
+test "a pixel that's empty, and one that's outside" with scenarios {
+  with_tool(() => {
+    expect run_command("explain 1 1 smoke.deep actor.deep")
+      == printed("pixel (1, 1) has no samples")
+    expect run_command("explain 1 1 smoke.deep")
+      == refused("the pixel (1, 1) is outside the rectangle 0 0 1 0")
+    expect run_command("explain 2147483648 0 smoke.deep").exit_code == 2
+  })
+}
+
 // ## flatten
 
 test "the table has every pixel, or just those with samples" with scenarios {
@@ -305,5 +345,16 @@ test "a merged table matches painting every sample" (elements: [Element; 3]) wit
   with_elements(elements, () => {
     expect run_command("merge a b c -o shot") == CommandResult {}
     expect run_command("flatten shot") == CommandResult { stdout: expected }
+  })
+}
+
+test "explain calls hidden as many layers as the model discards" (elements: [Element; 3])
+    with scenarios {
+  all = elements.flat_map(element => element.lines()).count(line => line.0 == 0 and line.1 == 2)
+  kept = merged_text(elements).lines().count(line => line.starts_with("0 2 "))
+  with_elements(elements, () => {
+    explained = run_command("explain 0 2 a b c")
+    expect explained.exit_code == 0
+    expect explained.stdout.count("a merge discards it") == all - kept
   })
 }

@@ -52,9 +52,6 @@ pub fn Row.of_sorted(take samples: List<Sample>) -> Row? {
   Row { samples }
 }
 
-// Returns the samples of the pixel in column x.
-pub fn Row.pixel(self, x: i32) -> List<Sample> { @samples.filter(sample => sample.x == x) }
-
 spec fn is_hidden(sample: Sample, samples: [Sample]) -> Bool {
   any other in samples {
     other.x == sample.x and other.opacity == 1.0 and other.depth < sample.depth

@@ -24,7 +24,6 @@ test "a wall hides what's behind it, but not what's in front of it or level with
 test "a wall hides nothing in the next pixel" {
   samples: List<Sample> = [sample(1.0, 1.0), sample(2.0, 1.0, x: 1)]
   expect merge(samples).samples == samples
-  expect merge(samples).pixel(1) == [sample(2.0, 1.0, x: 1)]
 }
 
 test "what's nearly opaque hides nothing, even in many layers" {
