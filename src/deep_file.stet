@@ -8,7 +8,6 @@
 //
 // Each section ends with its CRC-32, and the next starts right after it. The table comes last so
 // that a merge can write each row as soon as it's made.
-import arrays
 import crc
 import io
 import ./headers { Header, Rectangle }
@@ -181,8 +180,8 @@ fn parse_table(offsets: [u8], table_start: Size) -> List<Place>? {
 fn parse_header(section: [u8]) -> Header? {
   if section.size < rectangle_size { return none }
 
-  [left, top, right, bottom] = arrays.map([0, 4, 8, 12], at => i32.wrap(section.load_le32(at)))
-  rectangle = try Rectangle.of(left, top, right, bottom)
+  edges = [0, 4, 8, 12].map(at => i32.wrap(section.load_le32(at)))
+  rectangle = try Rectangle.of(edges[0], edges[1], edges[2], edges[3])
   channels: List<Text> = (try section[rectangle_size..].utf8()).words().map(name => copy name)
   if not channels.all(headers.is_channel_name) { return none }
   for i in 1..channels.size {

@@ -1,3 +1,4 @@
+import codec
 import system { FakeDisk }
 import ./rows { Sample }
 
@@ -26,6 +27,18 @@ fn opened(contents: [u8]) -> Reader {
 fn read_every_row(contents: [u8]) -> List<Row> {
   reader = opened(contents)
   reader.ys().map(y => reader.row(y))
+}
+
+// Files that are already on disk depend on these bytes. They were worked out apart from this code.
+test "the layout" {
+  sections = [
+    "4445455050495831",                                                  // signature
+    "fffffffffeffffff0300000004000000422052c9d77a60",                    // header
+    "010000000100000001000000000000400000003f000000000000803f4bff67a4",  // row 1
+    "010000001f0000000000000087a9eb45",                                  // table
+    "3f00000000000000",                                                  // the table's offset
+  ]
+  expect codec.hex(file_bytes(example_header(), [1])) == sections.join("")
 }
 
 test "a file reads back, and the rows that it doesn't store are empty" {
