@@ -1,0 +1,39 @@
+#!/bin/sh
+# Runs every command on a 1920 x 1080 frame of five million samples, and merges 300 files at once.
+set -eu
+
+expect_equal() {
+  [ "$2" = "$3" ] || { echo "$1: expected '$3', but got '$2'"; exit 1; }
+}
+
+# Smoke at depths 2 and 8 fills the frame, and a wall at depth 5 covers its left half.
+awk 'BEGIN {
+  print "rectangle 0 0 1919 1079\nchannels R G"
+  for (y = 0; y < 1080; y++) for (x = 0; x < 1920; x++)
+    print x, y, "8 0.5 0.25 0.5\n" x, y, "2 0.5 0.25 0.5"
+}' | "$PROGRAM" build - -o smoke.deep
+awk 'BEGIN {
+  print "rectangle 0 0 959 1079\nchannels B"
+  for (y = 0; y < 1080; y++) for (x = 0; x < 960; x++) print x, y, "5 1 1"
+}' | "$PROGRAM" build - -o wall.deep
+
+"$PROGRAM" merge smoke.deep wall.deep -o shot.deep
+"$PROGRAM" merge wall.deep smoke.deep -o swapped.deep
+cmp shot.deep swapped.deep
+
+expect_equal samples "$("$PROGRAM" dump shot.deep | grep -c '^[0-9]')" $((1920 * 1080 * 2))
+expect_equal hidden "$("$PROGRAM" explain 959 1079 smoke.deep wall.deep | grep -c discards)" 1
+
+"$PROGRAM" flatten shot.deep -o shot.csv
+half=$((960 * 1080))
+expect_equal lines $(($(wc -l < shot.csv))) $((2 * half + 1))
+expect_equal wall "$(grep -c ',1.000000,0.500000,0.500000,0.250000$' shot.csv)" $half
+expect_equal smoke "$(grep -c ',0.750000,0.000000,0.750000,0.375000$' shot.csv)" $half
+
+# Each file has one opaque sample in the same pixel, and a channel of its own.
+for n in $(seq 300); do
+  printf 'rectangle 0 0 0 0\nchannels c%s\n0 0 %s 1 1\n' "$n" "$n" \
+    | "$PROGRAM" build - -o "card$n.deep"
+done
+"$PROGRAM" merge card*.deep -o cards.deep
+expect_equal cards "$("$PROGRAM" dump cards.deep | grep '^[0-9]' | cut -d ' ' -f 1-6)" '0 0 1 1 1 0'
