@@ -17,3 +17,21 @@ SPEC.md is silent on these, so each was decided here.
 4. Each row's counts match its stored samples exactly. A row where they don't is refused.
 5. Discarding hidden samples never changes the flattened picture.
 6. A command never changes its inputs, and one that fails leaves no partly written file.
+
+## Other rules
+- `build` keeps hidden samples. Only `merge` discards them, and it may be given a single file.
+- Numbers in text are rounded to the nearest 32-bit float, so two depths that round alike are a tie.
+  NaN and infinity are refused, and -0 is read as 0.
+- An opacity that's written as less than 1 is never rounded up to 1. It becomes 0.99999994.
+- A depth or a color may be negative, and a color may be above 1. A sample whose opacity is 0 is kept,
+  and still adds its color, as a glow does.
+- A channel's name is an ASCII letter and then letters, digits, `_`, `.` or `-`. Case matters. It
+  can't be x, y, depth or opacity. A channel named A or Z is an ordinary color. A file may have none.
+- A sample outside its file's rectangle is refused, and so is explaining a pixel outside the
+  rectangle that the files would merge to.
+- An output that is one of the inputs is refused. Any other existing output is replaced.
+- The flattened table runs from top to bottom and left to right, with six decimal places. An empty
+  pixel is all zeros.
+- A row is checked when it's read. So `explain` doesn't notice damage in other rows, and a command
+  that's printing may have printed earlier rows before it stops at a damaged one.
+- A deep file is read by its offsets, so it can't come from a pipe.
