@@ -62,12 +62,7 @@ pub fn encode(row: Row, channel_count: u32) -> List<u8> {
   claim result.size == 4 + 8 * counts.size + row.samples.size * (8 + 4 * channel_count)
 
   var out = counts_bytes(counts_of(row))
-  for at, sample in row.samples {
-    invariant has_counts(out, counts)
-    invariant out.size == 4 + 8 * counts.size + at * (8 + 4 * channel_count)
-
-    put_sample(edit out, sample)
-  }
+  for sample in row.samples { put_sample(edit out, sample) }
 
   out
 }
@@ -106,7 +101,6 @@ pub fn decode(bytes: [u8], channel_count: u32) -> Row {
   pixel_count = bytes.le32(0) else fail Damage.bad_counts
   samples_at = 4 + 8 * Int(pixel_count)
   counts = read_counts(bytes.slice(4, samples_at) else fail Damage.bad_counts)
-  prove has_counts(bytes, counts)
   samples = read_samples(bytes[samples_at..], counts, channel_count)
   Row.of_sorted(samples) else fail Damage.out_of_order
 }

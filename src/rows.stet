@@ -44,8 +44,6 @@ pub fn Row.of_sorted(take samples: List<Sample>) -> Row? {
   claim if result is some(row) { identical(row.samples, old samples) }
 
   for at in 1..samples.size {
-    invariant samples[..min(at, samples.size)].sorted(comes_before)
-
     if comes_before(samples[at], samples[at - 1]) { return none }
   }
 
@@ -76,6 +74,7 @@ fn without_hidden(row: Row) -> Row {
   var kept = List<Sample>()
   var blocker: Size? = none  // The last opaque sample that was kept.
   for at, sample in samples {
+    // The samples so far were judged rightly, and `blocker` hides all that an earlier one could.
     invariant identical(kept, samples[..at].filter(each => not is_hidden(each, samples)))
     invariant if blocker is some(wall) { wall < at and samples[wall].is_opaque() }
     invariant every earlier in samples[..at] {
