@@ -71,7 +71,7 @@ at a time.
 ## What's proved, and what's tested
 
 Proved, for every row:
-- Each pixel's samples run from near to far, in any row that's written or accepted.
+- Each pixel's samples run from near to far, in any row that's built, merged or read.
 - Given a row's samples, a merge keeps exactly those that no fully opaque sample in the same pixel is
   strictly nearer than. So the front of a pixel is never lost, and smoke never discards anything.
 - The merged row is the same whatever order those samples arrive in.
@@ -85,7 +85,7 @@ just those that some input has.
 Only tested:
 - Gathering each row's samples from the files, and sorting the channels, and so that whole files merge
   to the same bytes in any order or in stages. Merges are compared with a plain model.
-- That the text and the stored numbers read back exactly, and that good files are accepted.
+- That samples read back exactly from text and from bytes, and that good files are accepted.
 - Flattening and explaining, and that discarding samples doesn't change the flattened colors.
 - That inputs aren't overwritten, and that a kill, a power cut or a failing disk during `build` or
   `merge` leaves the old output or the new one.
