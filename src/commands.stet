@@ -1,6 +1,7 @@
 // What each command reads and writes.
 import error
 import io
+import system { Stdin }
 import ./deep_file
 import ./explaining { Layer }
 import ./flattening
@@ -10,7 +11,12 @@ import ./text_format
 
 // Reads standard input if there's no `source`.
 pub fn build(source: Path?, out: Path) {
-  if source is some(path) { refuse_to_overwrite([path], out) }
+  if source is some(path) {
+    refuse_to_overwrite([path], out)
+  } else {
+    refuse_to_overwrite_stdin(out)
+  }
+
   text = io.reader_or_stdin(source).read_all()
   image = text_format.parse(text.utf8_lossy())
 
@@ -38,6 +44,7 @@ fn samples_in_row(reader: deep_file.Reader, y: i32, merged: Header) -> List<Samp
 
 // Explains a pixel of one file, or of the image that several would merge into.
 pub fn explain(x: i32, y: i32, inputs: [Path]) {
+  refuse_to_overwrite(inputs, standard_output)
   readers = inputs.map(path => deep_file.open(path))
   header = headers.union(readers.map(reader => reader.header))
   if not header.rectangle.contains(x, y) {
@@ -57,7 +64,7 @@ pub fn explain(x: i32, y: i32, inputs: [Path]) {
 
 // Prints the table if there's no `out`.
 pub fn flatten(input: Path, out: Path?, skip_empty: Bool) {
-  if out is some(path) { refuse_to_overwrite([input], path) }
+  refuse_to_overwrite([input], out else standard_output)
   reader = deep_file.open(input)
   header = reader.header
 
@@ -76,6 +83,7 @@ pub fn flatten(input: Path, out: Path?, skip_empty: Bool) {
 }
 
 pub fn dump(path: Path) {
+  refuse_to_overwrite([path], standard_output)
   reader = deep_file.open(path)
   io.with_stdout(add => {
     add(text_format.header_text(reader.header))
@@ -83,10 +91,24 @@ pub fn dump(path: Path) {
   })
 }
 
+// After `>> FILE`, printing would add to that file.
+const standard_output: Path = "/dev/stdout"
+
 fn refuse_to_overwrite(inputs: [Path], out: Path) {
   for input in inputs {
-    if io.is_same_file(input, out) {
-      fail error.other("{out}: the output can't be one of the inputs")
-    }
+    if io.is_same_file(input, out) { fail output_is_input(out) }
   }
+}
+
+// After `< FILE`, standard input is that file.
+fn refuse_to_overwrite_stdin(out: Path) {
+  if Stdin.stat_file() is :ok(input)
+      and io.stat(out) is some(output)
+      and input.is_same_file(output) {
+    fail output_is_input(out)
+  }
+}
+
+fn output_is_input(out: Path) -> error.Error {
+  error.other("{out}: the output can't be one of the inputs")
 }

@@ -29,3 +29,29 @@ expect_text err 'no such file or folder'
 expect_exit 2 "$PROGRAM" build wall.txt
 expect_exit 0 "$PROGRAM" --help
 expect_text out usage
+
+# An input is left alone however the output names it, even by a link or a redirection.
+cp wall.txt was.txt
+cp wall.deep was.deep
+ln -s wall.deep soft.deep
+ln wall.deep hard.deep
+for output in soft.deep hard.deep; do
+  expect_exit 1 "$PROGRAM" merge wall.deep -o $output
+  expect_exit 1 "$PROGRAM" flatten wall.deep -o $output
+done
+
+expect_exit 1 "$PROGRAM" build - -o wall.txt < wall.txt
+expect_text err "the output can't be one of the inputs"
+for command in flatten dump 'explain 0 0'; do
+  expect_exit 1 sh -c "\"\$PROGRAM\" $command wall.deep >> wall.deep"
+  expect_text err "the output can't be one of the inputs"
+done
+
+cmp wall.txt was.txt
+cmp wall.deep was.deep
+
+# Other redirections still work.
+expect_exit 0 "$PROGRAM" build - -o was.deep < wall.txt
+cmp wall.deep was.deep
+expect_exit 0 sh -c '"$PROGRAM" dump wall.deep >> log'
+expect_text log '0 0 2 0.5 0.25'
