@@ -184,9 +184,7 @@ fn parse_header(section: [u8]) -> Header? {
   rectangle = try Rectangle.of(edges[0], edges[1], edges[2], edges[3])
   channels: List<Text> = (try section[rectangle_size..].utf8()).words().map(name => copy name)
   if not channels.all(headers.is_channel_name) { return none }
-  for i in 1..channels.size {
-    if channels[i - 1] >= channels[i] { return none }
-  }
 
-  Header { rectangle, channels }
+  header = Header(rectangle, channels)
+  if header.channels == channels { header } else { none }
 }

@@ -4,8 +4,8 @@ import ./rows { Sample }
 
 with Fs, Disk, FileInfo, FileControl = FakeDisk.new()
 
-fn example_header() -> Header {
-  Header { rectangle: Rectangle { left: -1, top: -2, right: 3, bottom: 4 }, channels: ["B", "R"] }
+fn example_header(channels: [Text] = ["B", "R"]) -> Header {
+  Header(Rectangle { left: -1, top: -2, right: 3, bottom: 4 }, channels)
 }
 
 fn example_row(x: i32) -> Row {
@@ -50,7 +50,7 @@ test "a file reads back, and the rows that it doesn't store are empty" {
 }
 
 test "a file may have no samples and no channels" {
-  header = Header { ..example_header(), channels: [] }
+  header = example_header([])
   reader = opened(file_bytes(header, []))
   expect reader.header == header and reader.ys().is_empty()
 }
@@ -74,6 +74,18 @@ test "a file that's cut short anywhere, or has grown, is refused" {
 
 // The rest have good checksums, as files from a faulty renderer would.
 
+// Lays out a file from the bytes of its header and rows, whatever they are.
+fn forged(header: [u8], sections: [(i32, List<u8>)]) -> List<u8> {
+  var out = concat([signature, sealed(header)]), offsets = List<u8>()
+  for (y, section) in sections {
+    offsets.put_le32(u32.wrap(y))
+    offsets.put_le64(u64(out.size))
+    out.extend(sealed(section))
+  }
+
+  concat([out, sealed(offsets), u64(out.size).le_bytes()])
+}
+
 test "rows that are repeated, out of order or outside the rectangle are refused" {
   ys: [i32; 2] = each([1, 1], [2, 1], [-3, 1], [1, 5])
   expect opened(file_bytes(example_header(), ys)) fails Unreadable { fault: :bad_table, .. }
@@ -88,8 +100,12 @@ test "a pixel outside the rectangle is refused" {
 }
 
 test "channels that are repeated, out of order or badly named are refused" {
-  header = Header { ..example_header(), channels: ["G", each("G", "B", "a,b")] }
-  expect opened(file_bytes(header, [])) fails Unreadable { fault: :bad_header, .. }
+  edges = header_bytes(example_header([]))
+  expect opened(forged(concat([edges, "G R"]), [])).header.channels == ["G", "R"]
+  expect opened(forged(concat([edges, "G ", each("G", "B", "a,b")]), [])) fails Unreadable {
+    fault: :bad_header,
+    ..,
+  }
 }
 
 test "a row whose counts are wrong is refused" {

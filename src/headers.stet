@@ -23,8 +23,21 @@ pub fn is_channel_name(name: Str) -> Bool {
     and name is not "x" | "y" | "depth" | "opacity"
 }
 
-// The channels are sorted by name, so that it doesn't matter which file brought each one.
-pub data Header { rectangle: Rectangle, channels: List<Text> }
+pub type Header { pub readonly rectangle: Rectangle, pub readonly channels: List<Text> }
+  // Each channel is listed once, by name, so that it doesn't matter which file brought it.
+  claim @channels.strictly_sorted(name_comes_before)
+
+fn name_comes_before(a: Text, b: Text) -> Bool { a < b }
+
+// Puts the names in order, and drops any repeats.
+pub fn Header.new(rectangle: Rectangle, names: [Text]) -> Header {
+  claim result.rectangle == rectangle
+  claim every name: Text { result.channels.has(name) == names.has(name) }
+
+  var channels = names.sorted()
+  channels.dedup()
+  Header { rectangle, channels }
+}
 
 // Returns the header of the image that these would merge into.
 pub fn union(headers: [Header]) -> Header {
@@ -36,12 +49,27 @@ pub fn union(headers: [Header]) -> Header {
     result.channels.has(name) == headers.any(header => header.channels.has(name))
   }
 
+  // No smaller rectangle would do.
+  claim every other: Rectangle {
+    if every header in headers { encloses(other, header.rectangle) } {
+      encloses(other, result.rectangle)
+    }
+  }
+
   var rectangle = headers[0].rectangle
   for header in headers { rectangle = around(rectangle, header.rectangle) }
 
-  var channels = headers.flat_map(header => header.channels).sorted()
-  channels.dedup()
-  Header { rectangle, channels }
+  Header(rectangle, headers.flat_map(header => header.channels))
+}
+
+// The order of the files makes no difference to the merged header.
+pub proof fn union_ignores_order(a: [Header], b: [Header]) {
+  require a.size > 0, is_permutation(a, b)
+
+  claim union(a) == union(b)
+
+  permutation_has_same_items(a, b)
+  same_members_sorted(union(a).channels, union(b).channels, name_comes_before)
 }
 
 spec fn encloses(outer: Rectangle, inner: Rectangle) -> Bool {

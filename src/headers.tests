@@ -1,5 +1,10 @@
 fn header(left: i32, top: i32, right: i32, bottom: i32, channels: List<Text>) -> Header {
-  Header { rectangle: Rectangle { left, top, right, bottom }, channels }
+  Header(Rectangle { left, top, right, bottom }, channels)
+}
+
+test "a header lists each channel once, in the order of their names' bytes" {
+  expect header(0, 0, 0, 0, ["b", "R", "c10", "c9", "R", "c1"]).channels
+    == ["R", "b", "c1", "c10", "c9"]
 }
 
 test "a union has the smallest rectangle around them all, and each channel once" {

@@ -76,11 +76,11 @@ fn parse_lines(edit lines: Lines) -> Image {
     by_row.get_or_insert(y, []).push(sample)
   }
 
-  channels = listed.sorted()
+  header = Header(rectangle, listed)
   var filled =
-    by_row.map((y, samples) => (y, Row(headers.with_channels(samples, listed, channels))))
+    by_row.map((y, samples) => (y, Row(headers.with_channels(samples, listed, header.channels))))
   filled.sort_by(((y, _)) => y)
-  Image { header: Header { rectangle, channels }, rows: filled }
+  Image { header, rows: filled }
 }
 
 fn parse_rectangle(words: [Text]) -> Rectangle {

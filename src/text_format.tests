@@ -43,7 +43,7 @@ test "any sample reads back exactly" (
   opacity: Opacity,
   red: Number,
 ) {
-  header = Header { rectangle: Rectangle { left: x, top: y, right: x, bottom: y }, channels: ["R"] }
+  header = Header(Rectangle { left: x, top: y, right: x, bottom: y }, ["R"])
   row = Row([Sample { x, depth, opacity, color: [red] }])
   expect parse(header_text(header) + row_text(y, row)) == Image { header, rows: [(y, row)] }
 }
