@@ -53,8 +53,42 @@ spec fn has_counts(bytes: [u8], counts: [Count]) -> Bool {
     }
 }
 
+spec fn number_bytes(number: Number) -> List<u8> {
+  bits = number.bits()
+  [u8.wrap(bits), u8.wrap(bits >> 8), u8.wrap(bits >> 16), u8.wrap(bits >> 24)]
+}
+
+spec fn sample_bytes(sample: Sample) -> List<u8> {
+  claim result.size == 8 + 4 * sample.color.size
+
+  numbers_are_in_place(sample.color)
+  number_bytes(sample.depth) + number_bytes(sample.opacity) + sample.color.flat_map(number_bytes)
+}
+
+// The bytes are counts that match these samples, then the samples themselves, and nothing more.
+spec fn is_laid_out(bytes: [u8], counts: [Count], samples: [Sample]) -> Bool {
+  has_counts(bytes, counts)
+    and counts_match(counts, samples)
+    and bytes[4 + 8 * counts.size..] == samples.flat_map(sample_bytes)
+}
+
+// The bytes are this row's, in a file that has this many channels.
+pub spec fn stores(bytes: [u8], row: Row, channel_count: Int) -> Bool {
+  (every sample in row.samples { sample.color.size == channel_count })
+    and any counts: List<Count> { is_laid_out(bytes, counts, row.samples) }
+}
+
+// Every column, depth, opacity and color reads back, bit for bit.
+pub proof fn reads_back(row: Row, channel_count: u32) {
+  require every sample in row.samples { sample.color.size == channel_count }
+
+  claim if encode(row, channel_count) returns bytes { identical(decode(bytes, channel_count), row) }
+}
+
 pub fn encode(row: Row, channel_count: u32) -> List<u8> {
   require every sample in row.samples { sample.color.size == channel_count }
+
+  claim stores(result, row, channel_count)
 
   // The bytes hold the row's counts, and then as many samples as those add up to.
   spec counts = counts_of(row)
@@ -62,8 +96,14 @@ pub fn encode(row: Row, channel_count: u32) -> List<u8> {
   claim result.size == 4 + 8 * counts.size + row.samples.size * (8 + 4 * channel_count)
 
   var out = counts_bytes(counts_of(row))
-  for sample in row.samples { put_sample(edit out, sample) }
+  spec start = out
+  for at, sample in row.samples {
+    invariant out == start + row.samples[..at].flat_map(sample_bytes)
 
+    put_sample(edit out, sample)
+  }
+
+  prove is_laid_out(out, counts, row.samples)
   out
 }
 
@@ -81,7 +121,7 @@ fn counts_bytes(counts: [Count]) -> List<u8> {
 }
 
 fn put_sample(edit out: List<u8>, sample: Sample) {
-  claim out.starts_with(old out) and out.size == old out.size + 8 + 4 * sample.color.size
+  claim out == old out + sample_bytes(sample)
 
   out.put_le32(sample.depth.bits())
   out.put_le32(sample.opacity.bits())
@@ -89,6 +129,12 @@ fn put_sample(edit out: List<u8>, sample: Sample) {
 }
 
 pub fn decode(bytes: [u8], channel_count: u32) -> Row {
+  // The row is the one that the bytes store, and every stored row is accepted.
+  claim if succeeds { stores(bytes, result, channel_count) }
+  claim every row: Row {
+    if stores(bytes, row, channel_count) { succeeds and identical(result, row) }
+  }
+
   // A row is accepted only if the counts in its bytes match its samples, with no bytes left over.
   claim if succeeds {
     any counts: List<Count> {
@@ -112,21 +158,50 @@ fn read_counts(bytes: [u8]) -> List<Count> {
   })
 }
 
+spec fn are_stored(bytes: [u8], counts: [Count], samples: [Sample], channel_count: Int) -> Bool {
+  counts_match(counts, samples)
+    and bytes == samples.flat_map(sample_bytes)
+    and every sample in samples { sample.color.size == channel_count }
+}
+
 fn read_samples(bytes: [u8], counts: [Count], channel_count: u32) -> List<Sample> {
   claim if succeeds { counts_match(counts, result) }
   claim if succeeds { bytes.size == result.size * (8 + 4 * channel_count) }
+  claim if succeeds { bytes == result.flat_map(sample_bytes) }
+  claim if succeeds {
+    every sample in result { sample.color.size == channel_count }
+  }
+
+  claim every stored: List<Sample> {
+    if are_stored(bytes, counts, stored, channel_count) { succeeds and identical(result, stored) }
+  }
 
   sample_size = 8 + 4 * Int(channel_count)
   var samples = List<Sample>(), rest = bytes
   for i, count in counts {
     invariant counts_match(counts[..i], samples)
     invariant bytes.size == samples.size * sample_size + rest.size
+    invariant bytes == samples.flat_map(sample_bytes) + rest
+    invariant every sample in samples { sample.color.size == channel_count }
+    invariant every stored: List<Sample> {
+      if are_stored(bytes, counts, stored, channel_count) {
+        samples.size <= stored.size and identical(samples, stored[..samples.size])
+      }
+    }
 
     if count.total <= samples.size or (i > 0 and count.x <= counts[i - 1].x) {
       fail Damage.bad_counts
     }
 
     while samples.size < count.total {
+      invariant bytes == samples.flat_map(sample_bytes) + rest
+      invariant every sample in samples { sample.color.size == channel_count }
+      invariant every stored: List<Sample> {
+        if are_stored(bytes, counts, stored, channel_count) {
+          samples.size <= stored.size and identical(samples, stored[..samples.size])
+        }
+      }
+
       if rest.size < sample_size { fail Damage.bad_counts }
       samples.push(read_sample(rest[..sample_size], count.x))
       rest = rest[sample_size..]
@@ -139,13 +214,78 @@ fn read_samples(bytes: [u8], counts: [Count], channel_count: u32) -> List<Sample
 
 fn read_sample(bytes: [u8], x: i32) -> Sample {
   require bytes.size >= 8
+  proved require bytes.size % 4 == 0
+
+  claim if succeeds { result.x == x and bytes == sample_bytes(result) }
+  claim every stored: Sample {
+    if stored.x == x and bytes == sample_bytes(stored) { succeeds and identical(result, stored) }
+  }
 
   depth = read_number(bytes, 0)
   opacity = Opacity.of(read_number(bytes, 4)) else fail Damage.bad_number
-  color = List.filled_by(bytes.size / 4 - 2, channel => read_number(bytes, 8 + 4 * channel))
-  Sample { x, depth, opacity, color }
+  Sample { x, depth, opacity, color: read_color(bytes[8..]) }
+}
+
+fn read_color(bytes: [u8]) -> List<Number> {
+  proved require bytes.size % 4 == 0
+
+  claim if succeeds { bytes == result.flat_map(number_bytes) }
+  claim every stored: List<Number> {
+    if bytes == stored.flat_map(number_bytes) { succeeds and identical(result, stored) }
+  }
+
+  color = List.filled_by(bytes.size / 4, channel => {
+    prove every stored: List<Number> {
+      if bytes == stored.flat_map(number_bytes) {
+        channel < stored.size
+          and bytes[4 * channel..4 * channel + 4] == number_bytes(stored[channel])
+      }
+    } by {
+      numbers_are_in_place(stored)
+    }
+
+    read_number(bytes, 4 * channel)
+  })
+
+  proof numbers_fill(bytes, color)
+  prove every stored: List<Number> {
+    if bytes == stored.flat_map(number_bytes) { identical(color, stored) }
+  } by {
+    numbers_are_in_place(stored)
+  }
+
+  color
 }
 
 fn read_number(bytes: [u8], at: Int) -> Number {
+  proved require 0 <= at <= bytes.size - 4
+
+  claim if succeeds { bytes[at..at + 4] == number_bytes(result) }
+  claim every stored: Number {
+    if bytes[at..at + 4] == number_bytes(stored) { succeeds and identical(result, stored) }
+  }
+
   Number.of(F32.from_bits(bytes.load_le32(at))) else fail Damage.bad_number
+}
+
+// ## Lemmas
+
+// Each number has its own four bytes.
+proof fn numbers_are_in_place(values: [Number]) {
+  spec bytes = values.flat_map(number_bytes)
+  claim bytes.size == 4 * values.size
+  claim every i, value in values { bytes[4 * i..4 * i + 4] == number_bytes(value) }
+
+  if values.size > 0 { numbers_are_in_place(values[..values.size - 1]) }
+}
+
+proof fn numbers_fill(bytes: [u8], values: [Number]) {
+  require bytes.size == 4 * values.size
+  require every i, value in values { bytes[4 * i..4 * i + 4] == number_bytes(value) }
+
+  claim bytes == values.flat_map(number_bytes)
+
+  if values.size > 0 {
+    numbers_fill(bytes[..bytes.size - 4], values[..values.size - 1])
+  }
 }

@@ -28,6 +28,14 @@ test "counts that don't match the samples are refused" {
   expect decode(words([each(0, 9, 0xffff_ffff)]) + samples, 0) fails :bad_counts
 }
 
+test "a row that's cut short anywhere, or has bytes left over, is refused" {
+  good = words([2, 5, 1, 6, 2, one, half, two, two, half, one])
+  expect decode(good, 1).samples.size == 2
+
+  for size in 0..good.size { expect decode(good[..size], 1) fails :bad_counts }
+  expect decode(good + List.filled(each(1, 4, 12), u8(0)), 1) fails :bad_counts
+}
+
 test "a pixel that's empty, repeated or out of place is refused" {
   samples = words([one, half, two, half])
   expect decode(words([2, 5, each(0, 2), 6, 2]) + samples, 0) fails :bad_counts
