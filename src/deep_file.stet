@@ -91,8 +91,48 @@ data Place { y: i32, start: Size, end: Size }
 
 // An open file whose header and row offsets have been checked. Each row is checked as it's read.
 pub type Reader { pub readonly header: Header, file: io.File, places: List<Place> }
+  claim @header.fits_ys(ys_of(@places))
+
+spec fn ys_of(places: [Place]) -> List<i32> { places.map(place => place.y) }
+
+// These are all of a table's entries, and each row ends where the next section starts.
+spec fn is_table(offsets: [u8], table_start: Int, places: [Place]) -> Bool {
+  offsets.size == 12 * places.size and every i, place in places {
+    place.y == i32.wrap(offsets.load_le32(12 * i))
+      and place.start == offsets.load_le64(12 * i + 4)
+      and place.end == (places.get(i + 1)?.start else table_start)
+  }
+}
+
+// A file with these contents ends with a table of just these rows.
+spec fn has_table(contents: [u8], places: [Place]) -> Bool {
+  if contents.size < 12 { return false }
+  table_start = contents.load_le64(contents.size - 8)
+  table_start <= contents.size - 12
+    and is_table(contents[Int(table_start)..contents.size - 12], Int(table_start), places)
+}
+
+// The reader knows of every row in a file with these contents.
+pub spec fn Reader.knows_rows_of(self, contents: [u8]) -> Bool { has_table(contents, @places) }
+
+// This is the row that the contents store at y, or it's empty and they store none there.
+pub spec fn Reader.is_row_of(self, contents: [u8], y: i32, row: Row) -> Bool {
+  (row.samples.is_empty() or ys_of(@places).has(y)) and every place in @places {
+    if place.y == y {
+      place.start <= place.end - 4 <= contents.size
+        and row_format.stores(contents[place.start..place.end - 4], row, @header.channels.size)
+    }
+  }
+}
 
 pub fn open(path: Path) -> Reader {
+  claim never uses files except [files.read]
+  claim every contents: List<u8> {
+    if succeeds and io.holds(path.display(), contents) { result.knows_rows_of(contents) }
+  }
+
+  claim if succeeds { result.name() == path.display() }
+
   file = io.open(path)
   (header, places) = read_layout(file) catch Fault(fault) {
     fail Unreadable { name: file.name, fault }
@@ -104,10 +144,20 @@ pub fn open(path: Path) -> Reader {
 pub fn Reader.name(self) -> Str { @file.name }
 
 // Returns the rows that have samples, from top to bottom.
-pub fn Reader.ys(self) -> List<i32> { @places.map(place => place.y) }
+pub fn Reader.ys(self) -> List<i32> {
+  claim result == ys_of(@places)
+
+  @places.map(place => place.y)
+}
 
 // A row that the file doesn't store is empty, even if it's outside the rectangle.
 pub fn Reader.row(self, y: i32) -> Row {
+  claim never uses files except [files.read]
+  claim if succeeds { @header.fits_row(y, result) }
+  claim every contents: List<u8> {
+    if succeeds and io.holds(@name(), contents) { @is_row_of(contents, y, result) }
+  }
+
   at = @places.partition_point(place => place.y < y)
   if @places.get(at) is some(place) and place.y == y {
     return @read_row(place) catch Fault(fault) { fail Unreadable { name: @name(), fault } }
@@ -162,11 +212,20 @@ fn read_section(file: io.File, start: Size, end: Int) -> List<u8>? {
 }
 
 fn parse_table(offsets: [u8], table_start: Size) -> List<Place>? {
+  claim if result is some(found) {
+    is_table(offsets, table_start, found)
+      and every i in 1..found.size { found[i - 1].y < found[i].y }
+  }
+
   if offsets.size % table_entry_size != 0 { return none }
 
   // Each row ends where the next starts, so this works from the bottom up.
   var places = List<Place>(), end = table_start
   for i in reverse 0..offsets.size / table_entry_size {
+    invariant is_table(offsets[12 * i..], table_start, places.reversed())
+    invariant end == (places.last()?.start else table_start)
+    invariant every at in 1..places.size { places[at].y < places[at - 1].y }
+
     y = i32.wrap(offsets.load_le32(i * table_entry_size))
     start = try Size.of(offsets.load_le64(i * table_entry_size + 4))
     if start >= end or (places.last() is some(below) and y >= below.y) { return none }

@@ -86,17 +86,43 @@ fn forged(header: [u8], sections: [(i32, List<u8>)]) -> List<u8> {
   concat([out, sealed(offsets), u64(out.size).le_bytes()])
 }
 
+// Like `file_bytes`, with ys that needn't fit the header.
+fn forged_rows(ys: [i32]) -> List<u8> {
+  forged(header_bytes(example_header()), ys.map(y => (y, row_format.encode(example_row(y), 2))))
+}
+
+fn complaint(contents: [u8]) -> Text {
+  _ = read_every_row(contents) catch e { return "{e}" }
+  "none"
+}
+
+const bad_table = "\"a.deep\": the row offsets are damaged, or the file is cut short"
+
+test "a forged file that breaks no rule is like any other" {
+  expect forged_rows([-1, 1]) == file_bytes(example_header(), [-1, 1])
+}
+
 test "rows that are repeated, out of order or outside the rectangle are refused" {
   ys: [i32; 2] = each([1, 1], [2, 1], [-3, 1], [1, 5])
-  expect opened(file_bytes(example_header(), ys)) fails Unreadable { fault: :bad_table, .. }
+  expect opened(forged_rows(ys)) fails Unreadable { fault: :bad_table, .. }
+}
+
+test "a table with part of an entry is refused" {
+  start = concat([signature, sealed(header_bytes(example_header()))])
+  partial = List.filled(each(1, 11), u8(0))
+  expect complaint(concat([start, sealed(partial), u64(start.size).le_bytes()])) == bad_table
 }
 
 test "a pixel outside the rectangle is refused" {
   y: i32 = each(-2, 4)
-  expect read_every_row(file_bytes(example_header(), [y])) fails Unreadable {
-    fault: :outside_rectangle(_),
-    ..,
-  }
+  expect complaint(forged_rows([y]))
+    == "\"a.deep\": row {y} is damaged: it has a pixel outside the rectangle"
+}
+
+test "a rectangle that's cut short or inside out is refused" {
+  var edges = header_bytes(example_header([]))
+  if each(true, false) { edges.truncate(15) } else { edges.store_le32(each(0, 4), 5) }
+  expect complaint(forged(edges, [])) == "\"a.deep\": the header is damaged"
 }
 
 test "channels that are repeated, out of order or badly named are refused" {

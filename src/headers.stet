@@ -1,5 +1,5 @@
 // What an image covers, and how to fit images with different rectangles and channels together.
-import ./rows { Sample }
+import ./rows { Row, Sample }
 
 // All four edges are inside the rectangle. y grows downward.
 pub data Rectangle { left: i32, top: i32, right: i32, bottom: i32 }
@@ -37,6 +37,20 @@ pub fn Header.new(rectangle: Rectangle, names: [Text]) -> Header {
   var channels = names.sorted()
   channels.dedup()
   Header { rectangle, channels }
+}
+
+// The ys run from top to bottom, with none twice and none outside the rectangle.
+pub spec fn Header.fits_ys(self, ys: [i32]) -> Bool {
+  (every y in ys { @rectangle.top <= y <= @rectangle.bottom }) and every later in 0..ys.size {
+    every earlier in 0..later { ys[earlier] < ys[later] }
+  }
+}
+
+// Each sample is inside the rectangle, and has a value for each channel.
+pub spec fn Header.fits_row(self, y: i32, row: Row) -> Bool {
+  every sample in row.samples {
+    @rectangle.contains(sample.x, y) and sample.color.size == @channels.size
+  }
 }
 
 // Returns the header of the image that these would merge into.
