@@ -5,8 +5,8 @@ import system { Stdin }
 import ./deep_file
 import ./explaining { Layer }
 import ./flattening
-import ./headers { Header, Rectangle }
-import ./rows { Sample }
+import ./headers { Rectangle }
+import ./merging
 import ./text_format
 
 // Reads standard input if there's no `source`.
@@ -20,33 +20,23 @@ pub fn build(source: Path?, out: Path) {
   text = io.reader_or_stdin(source).read_all()
   image = text_format.parse(text.utf8_lossy())
 
+  ys = image.rows.map(row => row.0)
   by_y = Map.of_pairs(image.rows)
-  io.save_or_print(out, add => deep_file.write(image.header, by_y.keys(), add, y => by_y[y]))
+  io.save_or_print(out, add => deep_file.write(image.header, ys, add, y => by_y[y]))
 }
 
 // Holds only one row of samples in memory at a time.
 pub fn merge(inputs: [Path], out: Path) {
   refuse_to_overwrite(inputs, out)
   readers = inputs.map(path => deep_file.open(path))
-  header = headers.union(readers.map(reader => reader.header))
-  var ys = readers.flat_map(reader => reader.ys()).sorted()
-  ys.dedup()
-
-  io.save_or_print(out, add => deep_file.write(header, ys, add, y => {
-    rows.merge(readers.flat_map(reader => samples_in_row(reader, y, header)))
-  }))
-}
-
-// Returns a file's samples in row y, with the channels of the merged image.
-fn samples_in_row(reader: deep_file.Reader, y: i32, merged: Header) -> List<Sample> {
-  headers.with_channels(reader.row(y).samples, reader.header.channels, merged.channels)
+  io.save_or_print(out, add => merging.write(readers, add))
 }
 
 // Explains a pixel of one file, or of the image that several would merge into.
 pub fn explain(x: i32, y: i32, inputs: [Path]) {
   refuse_to_overwrite(inputs, standard_output)
   readers = inputs.map(path => deep_file.open(path))
-  header = headers.union(readers.map(reader => reader.header))
+  header = merging.header_of(readers)
   if not header.rectangle.contains(x, y) {
     Rectangle { left, top, right, bottom } = header.rectangle
     fail error.other("the pixel ({x}, {y}) is outside the rectangle {left} {top} {right} {bottom}")
@@ -54,7 +44,7 @@ pub fn explain(x: i32, y: i32, inputs: [Path]) {
 
   var layers = List<Layer>()
   for reader in readers {
-    for sample in samples_in_row(reader, y, header) {
+    for sample in merging.samples_in_row(reader, y, header) {
       if sample.x == x { layers.push(Layer { sample, file: reader.name() }) }
     }
   }

@@ -54,6 +54,9 @@ pub fn write<E>(
   add: fn([u8]) fails io.Error,
   make_row: fn(i32) -> Row fails E,
 ) {
+  // Callers have to prove this, and that each row fits the header (see `row_section`).
+  proved require header.fits_ys(ys)
+
   start = concat([signature, sealed(header_bytes(header))])
   add(start)
 
@@ -61,13 +64,21 @@ pub fn write<E>(
   for y in ys {
     offsets.put_le32(u32.wrap(y))
     offsets.put_le64(offset)
-    section = sealed(row_format.encode(make_row(y), u32(header.channels.size)))
+    section = row_section(header, y, make_row(y))
     add(section)
     offset += u64(section.size)
   }
 
   add(sealed(offsets))
   add(offset.le_bytes())
+}
+
+fn row_section(header: Header, y: i32, row: Row) -> List<u8> {
+  proved require header.fits_row(y, row)
+
+  claim result.size >= 4 and row_format.stores(result[..result.size - 4], row, header.channels.size)
+
+  sealed(row_format.encode(row, u32(header.channels.size)))
 }
 
 fn header_bytes(header: Header) -> List<u8> {
@@ -112,12 +123,14 @@ spec fn has_table(contents: [u8], places: [Place]) -> Bool {
     and is_table(contents[Int(table_start)..contents.size - 12], Int(table_start), places)
 }
 
+pub spec fn Reader.has_row(self, y: i32) -> Bool { ys_of(@places).has(y) }
+
 // The reader knows of every row in a file with these contents.
 pub spec fn Reader.knows_rows_of(self, contents: [u8]) -> Bool { has_table(contents, @places) }
 
 // This is the row that the contents store at y, or it's empty and they store none there.
 pub spec fn Reader.is_row_of(self, contents: [u8], y: i32, row: Row) -> Bool {
-  (row.samples.is_empty() or ys_of(@places).has(y)) and every place in @places {
+  (row.samples.is_empty() or @has_row(y)) and every place in @places {
     if place.y == y {
       place.start <= place.end - 4 <= contents.size
         and row_format.stores(contents[place.start..place.end - 4], row, @header.channels.size)

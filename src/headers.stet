@@ -86,7 +86,7 @@ pub proof fn union_ignores_order(a: [Header], b: [Header]) {
   same_members_sorted(union(a).channels, union(b).channels, name_comes_before)
 }
 
-spec fn encloses(outer: Rectangle, inner: Rectangle) -> Bool {
+pub spec fn encloses(outer: Rectangle, inner: Rectangle) -> Bool {
   outer.contains(inner.left, inner.top) and outer.contains(inner.right, inner.bottom)
 }
 

@@ -10,7 +10,9 @@ import ./numbers { Number }
 import ./rows { Row, Sample }
 
 // `rows` has the rows that hold samples, from top to bottom, each with its y.
-pub data Image { header: Header, rows: List<(i32, Row)> }
+pub type Image { pub readonly header: Header, pub readonly rows: List<(i32, Row)> }
+  claim @header.fits_ys(@rows.map(row => row.0))
+  claim every (y, row) in @rows { @header.fits_row(y, row) }
 
 pub type Problem =
   | no_rectangle
@@ -71,6 +73,11 @@ fn parse_lines(edit lines: Lines) -> Image {
 
   var by_row = Map<i32, List<Sample>>()
   while lines.next_words() is some(words) {
+    invariant every y, samples in by_row {
+      rectangle.top <= y <= rectangle.bottom
+        and every sample in samples { rectangle.contains(sample.x, y) }
+    }
+
     (y, sample) = parse_sample(words, listed.size)
     if not rectangle.contains(sample.x, y) { fail Problem.outside(sample.x, y) }
     by_row.get_or_insert(y, []).push(sample)
