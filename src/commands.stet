@@ -2,7 +2,7 @@
 import error
 import io
 import system { Stdin }
-import ./deep_file
+import ./deep_file { Reader }
 import ./explaining { Layer }
 import ./flattening
 import ./headers { Rectangle }
@@ -27,15 +27,40 @@ pub fn build(source: Path?, out: Path) {
 
 // Holds only one row of samples in memory at a time.
 pub fn merge(inputs: [Path], out: Path) {
+  // Every input is merged, with all the rows in its table.
+  claim if succeeds { merging.write returned _ }
+  claim before merging.write(readers, _) { are_readers_of(inputs, readers) }
+
   refuse_to_overwrite(inputs, out)
-  readers = inputs.map(path => deep_file.open(path))
+  readers = open_all(inputs)
   io.save_or_print(out, add => merging.write(readers, add))
+}
+
+spec fn are_readers_of(inputs: [Path], readers: [Reader]) -> Bool {
+  readers.size == inputs.size and every i, reader in readers {
+    reader.name() == inputs[i].display() and every contents: List<u8> {
+      if io.holds(reader.name(), contents) { reader.knows_rows_of(contents) }
+    }
+  }
+}
+
+fn open_all(inputs: [Path]) -> List<Reader> {
+  claim if succeeds { are_readers_of(inputs, result) }
+
+  var readers = List<Reader>()
+  for at, path in inputs {
+    invariant are_readers_of(inputs[..at], readers)
+
+    readers.push(deep_file.open(path))
+  }
+
+  readers
 }
 
 // Explains a pixel of one file, or of the image that several would merge into.
 pub fn explain(x: i32, y: i32, inputs: [Path]) {
   refuse_to_overwrite(inputs, standard_output)
-  readers = inputs.map(path => deep_file.open(path))
+  readers = open_all(inputs)
   header = merging.header_of(readers)
   if not header.rectangle.contains(x, y) {
     Rectangle { left, top, right, bottom } = header.rectangle

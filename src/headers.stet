@@ -1,4 +1,5 @@
 // What an image covers, and how to fit images with different rectangles and channels together.
+import ./numbers { Number }
 import ./rows { Row, Sample }
 
 // All four edges are inside the rectangle. y grows downward.
@@ -105,6 +106,7 @@ pub fn with_channels(samples: [Sample], from: [Text], to: [Text]) -> List<Sample
 
   claim result.size == samples.size
   claim every i, sample in samples { is_rearranged(sample, result[i], from, to) }
+  claim identical(result, samples.map(sample => rearranged(sample, from, to)))
 
   sources = to.map(name => from.find(name))
   samples.map(sample => Sample {
@@ -113,6 +115,14 @@ pub fn with_channels(samples: [Sample], from: [Text], to: [Text]) -> List<Sample
     opacity: sample.opacity,
     color: sources.map(source => if source is some(at) { sample.color[at] } else { 0.0 }),
   })
+}
+
+pub spec fn rearranged(sample: Sample, from: [Text], to: [Text]) -> Sample {
+  Sample { ..sample, color: to.map(name => value_in(sample, from, name)) }
+}
+
+spec fn value_in(sample: Sample, channels: [Text], name: Text) -> Number {
+  if channels.find(name) is some(at) { sample.color.get(at) else 0.0 } else { 0.0 }
 }
 
 spec fn is_rearranged(was: Sample, now: Sample, from: [Text], to: [Text]) -> Bool {

@@ -6,6 +6,7 @@ import ./rows { Row, Sample }
 
 // Returns the header of the image that these files merge into.
 pub fn header_of(readers: [Reader]) -> Header {
+  claim result == headers.union(readers.map(reader => reader.header))
   claim covers(result, readers)
 
   headers.union(readers.map(reader => reader.header))
@@ -17,6 +18,24 @@ spec fn covers(merged: Header, readers: [Reader]) -> Bool {
 
 // Passes the merged file to `add`.
 pub fn write(readers: [Reader], add: fn([u8]) fails io.Error) {
+  claim never uses files except [files.read, add]
+
+  // No file's row is passed over.
+  claim if succeeds {
+    every reader in readers {
+      every y: i32 {
+        if reader.has_row(y) { deep_file.row_section(y: y) returned _ }
+      }
+    }
+  }
+
+  // What's written at y is the merge of every file's row there.
+  claim before deep_file.row_section(written, y, row) {
+    written == header_of(readers) and any read_parts(_, _) returned parts {
+      are_parts_of(readers, y, parts) and identical(row, merge_parts(parts, written.channels))
+    }
+  }
+
   header = header_of(readers)
   deep_file.write(header, ys_of(readers), add, y => merged_row(readers, y, header))
 }
@@ -39,21 +58,109 @@ fn ys_of(readers: [Reader]) -> List<i32> {
 fn merged_row(readers: [Reader], y: i32, merged: Header) -> Row {
   claim if succeeds and covers(merged, readers) { merged.fits_row(y, result) }
 
-  var samples = List<Sample>()
-  for reader in readers {
-    invariant if covers(merged, readers) {
-      every sample in samples {
-        merged.rectangle.contains(sample.x, y) and sample.color.size == merged.channels.size
-      }
+  parts = read_parts(readers, y)
+  prove if covers(merged, readers) {
+    every sample in pooled(parts, merged.channels) {
+      merged.rectangle.contains(sample.x, y) and sample.color.size == merged.channels.size
     }
-
-    samples.append(samples_in_row(reader, y, merged))
   }
 
-  rows.merge(samples)
+  merge_parts(parts, merged.channels)
 }
 
 // Returns a file's samples in row y, with the channels of the merged image.
 pub fn samples_in_row(reader: Reader, y: i32, merged: Header) -> List<Sample> {
   headers.with_channels(reader.row(y).samples, reader.header.channels, merged.channels)
+}
+
+// ## Reading a row from each file
+
+// One file's share of a row.
+pub data Part { channels: List<Text>, row: Row }
+
+spec fn are_parts_of(readers: [Reader], y: i32, parts: [Part]) -> Bool {
+  parts.size == readers.size and every i, reader in readers {
+    parts[i].channels == reader.header.channels
+      and reader.header.fits_row(y, parts[i].row)
+      and every contents: List<u8> {
+        if io.holds(reader.name(), contents) { reader.is_row_of(contents, y, parts[i].row) }
+      }
+  }
+}
+
+fn read_parts(readers: [Reader], y: i32) -> List<Part> {
+  claim if succeeds { are_parts_of(readers, y, result) }
+
+  var parts = List<Part>()
+  for at, reader in readers {
+    invariant are_parts_of(readers[..at], y, parts)
+
+    parts.push(Part { channels: reader.header.channels, row: reader.row(y) })
+  }
+
+  parts
+}
+
+// ## Merging the parts
+
+// Every sample of every part, with the merged image's channels.
+spec fn pooled(parts: [Part], channels: [Text]) -> List<Sample> {
+  parts.flat_map(part => part.fitted_to(channels))
+}
+
+spec fn Part.fitted_to(self, channels: [Text]) -> List<Sample> {
+  @row.samples.map(sample => headers.rearranged(sample, @channels, channels))
+}
+
+fn pool(parts: [Part], channels: [Text]) -> List<Sample> {
+  claim identical(result, pooled(parts, channels))
+
+  parts.flat_map(part => headers.with_channels(part.row.samples, part.channels, channels))
+}
+
+spec fn is_behind_a_wall(sample: Sample, parts: [Part]) -> Bool {
+  any part in parts { rows.is_hidden(sample, part.row.samples) }
+}
+
+fn merge_parts(parts: [Part], channels: [Text]) -> Row {
+  // A sample is discarded just when some file has a fully opaque one that's strictly nearer.
+  claim is_permutation(
+    result.samples,
+    pooled(parts, channels).filter(sample => not is_behind_a_wall(sample, parts)),
+  )
+
+  proof walls_are_pooled(parts, channels)
+  rows.merge(pool(parts, channels))
+}
+
+proof fn walls_are_pooled(parts: [Part], channels: [Text]) {
+  claim every sample: Sample {
+    rows.is_hidden(sample, pooled(parts, channels)) == is_behind_a_wall(sample, parts)
+  }
+}
+
+proof fn counts_add_up(parts: [Part], channels: [Text], sample: Sample) {
+  claim pooled(parts, channels).count_of(sample)
+    == parts.sum(part => part.fitted_to(channels).count_of(sample))
+}
+
+// The order of the files makes no difference to a merged row.
+pub proof fn order_of_parts_is_ignored(a: [Part], b: [Part], channels: [Text]) {
+  require is_permutation(a, b)
+
+  claim if merge_parts(a, channels) returns first and merge_parts(b, channels) returns second {
+    identical(first, second)
+  }
+
+  prove every sample: Sample {
+    pooled(a, channels).count_of(sample) == pooled(b, channels).count_of(sample)
+  } by {
+    counts_add_up(a, channels, sample)
+    counts_add_up(b, channels, sample)
+    permutation_sum(a, b, part => part.fitted_to(channels).count_of(sample))
+  }
+
+  if merge_parts(a, channels) returns _ and merge_parts(b, channels) returns _ {
+    rows.arrival_order_is_ignored(pool(a, channels), pool(b, channels))
+  }
 }

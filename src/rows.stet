@@ -50,7 +50,7 @@ pub fn Row.of_sorted(take samples: List<Sample>) -> Row? {
   Row { samples }
 }
 
-spec fn is_hidden(sample: Sample, samples: [Sample]) -> Bool {
+pub spec fn is_hidden(sample: Sample, samples: [Sample]) -> Bool {
   any other in samples {
     other.x == sample.x and other.opacity == 1.0 and other.depth < sample.depth
   }
