@@ -191,6 +191,42 @@ test "a layer that's level with an opaque one is covered, but kept" with scenari
   })
 }
 
+test "ties between two files are explained and merged alike, in both orders" with scenarios {
+  files = each("red blue", "blue red")
+  with_tool(() => {
+    // The first pair is identical, the second differs in opacity, and the walls differ in color.
+    red = "rectangle 0 0 0 0\nchannels R\n0 0 1 0.5 0\n0 0 2 0.25 0.25\n0 0 3 1 0.5"
+    blue = "rectangle 0 0 1 1\nchannels B\n0 0 1 0.5 0\n0 0 2 0.5 0\n0 0 3 1 0.25\n0 0 4 1 1"
+    expect run_command("build - -o red", input: red) == CommandResult {}
+    expect run_command("build - -o blue", input: blue) == CommandResult {}
+    expect run_command("explain 0 0 {files}") == printed("""
+      pixel (0, 0) has 7 layers, from near to far
+      layer  file  depth  opacity  B     R     showing
+      1      blue  1      0.5      0     0     1.000000
+      2      red   1      0.5      0     0     0.500000
+      3      red   2      0.25     0     0.25  0.250000
+      4      blue  2      0.5      0     0     0.187500
+      5      red   3      1        0     0.5   0.093750  opaque
+      6      blue  3      1        0.25  0     0.000000  covered by layer 5, but level with it, so a merge keeps it
+      7      blue  4      1        1     0     0.000000  hidden by layer 5, so a merge discards it
+      flattened: opacity 1.000000, B 0.000000, R 0.109375
+      """)
+
+    expect run_command("merge {files} -o tied") == CommandResult {}
+    expect run_command("dump tied") == printed("""
+      rectangle 0 0 1 1
+      channels B R
+      # x y depth opacity B R
+      0 0 1 0.5 0 0
+      0 0 1 0.5 0 0
+      0 0 2 0.25 0 0.25
+      0 0 2 0.5 0 0
+      0 0 3 1 0 0.5
+      0 0 3 1 0.25 0
+      """)
+  })
+}
+
 test "a pixel that's empty, and one that's outside" with scenarios {
   with_tool(() => {
     expect run_command("explain 1 1 smoke.deep actor.deep")
@@ -235,9 +271,28 @@ test "the table reaches the last possible pixel" with scenarios {
 // share a pixel and tie.
 
 type Few = Int where 0 <= it <= 2
+type Coordinate = Int where -2 <= it <= 2
 
-data Drawn { x: Few, y: Few, depth: Few, halves_opaque: Few, quarters: [Few; 3] }
-data Element { shift: Few, has_channel: [Bool; 3], drawn: List<Drawn> }
+data Drawn { x: Coordinate, y: Coordinate, depth: Few, halves_opaque: Few, quarters: [Few; 3] }
+
+// The rectangle lies between any two corners, so files may nest, cross, touch or lie apart. A
+// sample that's drawn outside it is moved to its edge.
+data Element {
+  xs: [Coordinate; 2],
+  ys: [Coordinate; 2],
+  has_channel: [Bool; 3],
+  drawn: List<Drawn>,
+}
+
+data Edges { left: Int, top: Int, right: Int, bottom: Int }
+
+fn edges_of(elements: [Element]) -> Edges {
+  xs = elements.flat_map(element => element.xs.map(x => Int(x))).sorted()
+  ys = elements.flat_map(element => element.ys.map(y => Int(y))).sorted()
+  Edges { left: xs[0], top: ys[0], right: xs[xs.size - 1], bottom: ys[ys.size - 1] }
+}
+
+fn Edges.line(self) -> Text { "rectangle {@left} {@top} {@right} {@bottom}\n" }
 
 // x, y, depth, opacity in halves, and the colors in quarters.
 type Line = (Int, Int, Int, Int, [Int; 3])
@@ -245,13 +300,16 @@ type Line = (Int, Int, Int, Int, [Int; 3])
 const channel_names = ["B", "G", "R"]
 
 fn Element.lines(self) -> List<Line> {
+  Edges { left, top, right, bottom } = edges_of([self])
   @drawn.map(sample => {
     var color = [0; 3]
     for i in 0..3 {
       if @has_channel[i] { color[i] = sample.quarters[i] }
     }
 
-    (sample.x - @shift, sample.y + @shift, sample.depth - 1, sample.halves_opaque, color)
+    x = Int(sample.x).clamp(left, right)
+    y = Int(sample.y).clamp(top, bottom)
+    (x, y, sample.depth - 1, sample.halves_opaque, color)
   })
 }
 
@@ -267,28 +325,25 @@ fn names_text(channels: [Int]) -> Text { channels.map(i => " {channel_names[i]}"
 // The channels are listed backward, to see that they're matched by name.
 fn Element.text(self) -> Text {
   channels = [2, 1, 0].filter(i => @has_channel[i])
-  "rectangle {0 - @shift} {@shift} {2 - @shift} {2 + @shift}\nchannels{names_text(channels)}\n"
+  edges_of([self]).line()
+    + "channels{names_text(channels)}\n"
     + @lines().map(line => line_text(line, channels)).join("")
-}
-
-fn shift_range(elements: [Element]) -> (Int, Int) {
-  shifts = elements.map(element => Int(element.shift)).sorted()
-  (shifts[0], shifts[shifts.size - 1])
 }
 
 fn channels_of(elements: [Element]) -> List<Int> {
   [0, 1, 2].filter(i => elements.any(element => element.has_channel[i]))
 }
 
+fn is_discarded(line: Line, all: [Line]) -> Bool {
+  all.any(wall => wall.0 == line.0 and wall.1 == line.1 and wall.3 == 2 and wall.2 < line.2)
+}
+
 fn merged_text(elements: [Element]) -> Text {
-  (least, most) = shift_range(elements)
   channels = channels_of(elements)
   all = elements.flat_map(element => element.lines())
-  kept = all.filter(line => {
-    not all.any(wall => wall.0 == line.0 and wall.1 == line.1 and wall.3 == 2 and wall.2 < line.2)
-  })
+  kept = all.filter(line => not is_discarded(line, all))
 
-  "rectangle {0 - most} {least} {2 - least} {2 + most}\n"
+  edges_of(elements).line()
     + "channels{names_text(channels)}\n# x y depth opacity{names_text(channels)}\n"
     + kept.sorted_by(line => (line.1, line)).map(line => line_text(line, channels)).join("")
 }
@@ -334,10 +389,10 @@ fn painted(elements: [Element], x: Int, y: Int) -> List<F64> {
 }
 
 test "a merged table matches painting every sample" (elements: [Element; 3]) with scenarios {
-  (least, most) = shift_range(elements)
+  Edges { left, top, right, bottom } = edges_of(elements)
   var expected = "x,y,opacity{names_text(channels_of(elements)).replace(" ", ",")}\n"
-  for y in least..=2 + most {
-    for x in 0 - most..=2 - least {
+  for y in top..=bottom {
+    for x in left..=right {
       expected += "{x},{y},{painted(elements, x, y).map(value => value.to_fixed(6)).join(",")}\n"
     }
   }
@@ -348,13 +403,56 @@ test "a merged table matches painting every sample" (elements: [Element; 3]) wit
   })
 }
 
-test "explain calls hidden as many layers as the model discards" (elements: [Element; 3])
+// The lines that explain a pixel, with one space between words.
+fn explanation(elements: [Element], x: Int, y: Int) -> List<Text> {
+  var layers = List<(Line, Text)>()
+  for i, name in ["a", "b", "c"] {
+    for line in elements[i].lines() {
+      if line.0 == x and line.1 == y { layers.push((line, name)) }
+    }
+  }
+
+  if layers.is_empty() { return ["pixel ({x}, {y}) has no samples"] }
+  layers.sort()
+  lines = layers.map(layer => layer.0)
+  channels = channels_of(elements)
+  var expected: List<Text> = [
+    "pixel ({x}, {y}) has {lines.size.with_noun("layer", "layers")}, from near to far",
+    "layer file depth opacity{names_text(channels)} showing",
+  ]
+
+  for at, (line, name) in layers {
+    values = line_text(line, channels).words().list()[2..].join(" ")
+    wall = lines[..at].find_where(nearer => nearer.3 == 2)
+    showing = if wall is none { 0.5.powi(lines[..at].count(nearer => nearer.3 == 1)) } else { 0.0 }
+    remark = match (wall, is_discarded(line, lines)) {
+      (none, _) => if line.3 == 2 { " opaque" } else { "" }
+      (some(first), true) => " hidden by layer {first + 1}, so a merge discards it"
+      (some(first), false) =>
+        " covered by layer {first + 1}, but level with it, so a merge keeps it"
+    }
+
+    expected.push("{at + 1} {name} {values} {showing.to_fixed(6)}{remark}")
+  }
+
+  totals = painted(elements, x, y).map(value => value.to_fixed(6))
+  var summary = "flattened: opacity {totals[0]}"
+  for i, channel in channels { summary += ", {channel_names[channel]} {totals[i + 1]}" }
+  expected + [summary]
+}
+
+test "every pixel is explained as the model says, in either order" (elements: [Element; 3])
     with scenarios {
-  all = elements.flat_map(element => element.lines()).count(line => line.0 == 0 and line.1 == 2)
-  kept = merged_text(elements).lines().count(line => line.starts_with("0 2 "))
+  Edges { left, top, right, bottom } = edges_of(elements)
   with_elements(elements, () => {
-    explained = run_command("explain 0 2 a b c")
-    expect explained.exit_code == 0
-    expect explained.stdout.count("a merge discards it") == all - kept
+    for y in top..=bottom {
+      for x in left..=right {
+        explained = run_command("explain {x} {y} a b c")
+        expect explained.exit_code == 0
+        expect explained.stdout.lines().map(line => line.words().list().join(" "))
+          == explanation(elements, x, y)
+        expect run_command("explain {x} {y} c b a") == explained
+      }
+    }
   })
 }
