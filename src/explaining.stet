@@ -5,23 +5,89 @@ import ./rows { Sample }
 
 pub data Layer { sample: Sample, file: Text }
 
-// Layers sort as a merge sorts their samples. Identical samples go by their files' names.
-Layer is Ordered
+// What becomes of a layer. `wall` is the position of the first opaque one.
+type Fate = in_front | opaque | level_with(wall: Size) | hidden_by(wall: Size)
+
+spec fn samples_of(layers: [Layer]) -> List<Sample> { layers.map(layer => layer.sample) }
+
+fn comes_before(a: Layer, b: Layer) -> Bool { a.sample < b.sample }
+
+proof fn order_is_valid(layers: [Layer]) {
+  claim is_strict_weak_order(layers, comes_before)
+
+  prove every a in layers {
+    every b in layers {
+      every c in layers {
+        not (comes_before(a, b) and comes_before(b, a))
+          and (not comes_before(a, c) or comes_before(a, b) or comes_before(b, c))
+      }
+    }
+  } by {
+    rows.order_is_consistent(a.sample, b.sample, c.sample)
+  }
+}
+
+// Puts one pixel's layers in order, and returns the fate of each.
+fn judge(edit layers: List<Layer>) -> List<Fate> {
+  proved require every a in layers {
+    every b in layers { a.sample.x == b.sample.x }
+  }
+
+  claim is_permutation(layers, old layers) and result.size == layers.size
+  claim every i in 1..layers.size { not (layers[i].sample < layers[i - 1].sample) }
+
+  // A layer is called hidden just when a merge discards it, and the one that's blamed does hide it.
+  claim every at, fate in result {
+    (fate is :hidden_by(_)) == rows.is_hidden(layers[at].sample, samples_of(layers))
+  }
+
+  claim every at, fate in result {
+    if fate is :hidden_by(wall) {
+      wall < at and rows.is_hidden(layers[at].sample, [layers[wall].sample])
+    }
+  }
+
+  // Layers sort as a merge sorts their samples. Identical samples go by their files' names.
+  layers.sort_by(layer => layer.file[..])
+  proof order_is_valid(layers)
+  layers.sort_with(comes_before)
+  prove every later in 0..layers.size {
+    every earlier in 0..later { not (layers[later].sample < layers[earlier].sample) }
+  }
+
+  prove every later in 0..layers.size {
+    every earlier in 0..later { layers[earlier].sample.depth <= layers[later].sample.depth }
+  }
+
+  wall = layers.find_where(layer => layer.sample.is_opaque()) else layers.size
+  List.filled_by(layers.size, at => {
+    if at < wall {
+      :in_front
+    } else if at == wall {
+      :opaque
+    } else if layers[wall].sample.hides(layers[at].sample) {
+      :hidden_by(wall)
+    } else {
+      :level_with(wall)
+    }
+  })
+}
 
 pub fn explain(x: i32, y: i32, channels: [Text], take layers: List<Layer>) -> Text {
+  proved require every layer in layers { layer.sample.x == x }
+
   if layers.is_empty() { return "pixel ({x}, {y}) has no samples\n" }
-  layers.sort()
+  fates = judge(edit layers)
 
   titles: List<Text> = ["layer", "file", "depth", "opacity"]
   var lines: List<List<Text>> = [titles + channels + ["showing"]]
   var composite = Composite(channels.size)
-  wall = layers.find_where(layer => layer.sample.is_opaque())
   for at, layer in layers {
     Sample { depth, opacity, color, .. } = layer.sample
     var line: List<Text> = ["{at + 1}", layer.file, "{depth}", "{opacity}"]
     line += color.map(value => "{value}")
     line.push(six_places(composite.showing))
-    if wall is some(first) and at >= first { line.push(remark(layers, at, first)) }
+    if remark(fates[at]) is some(text) { line.push(text) }
     lines.push(line)
     composite.add_behind(layer.sample)
   }
@@ -31,14 +97,12 @@ pub fn explain(x: i32, y: i32, channels: [Text], take layers: List<Layer>) -> Te
     + summary(channels, composite)
 }
 
-// Says what becomes of a layer that isn't in front of `wall`, which is the first opaque one.
-fn remark(layers: [Layer], at: Int, wall: Int) -> Text {
-  if at == wall {
-    "opaque"
-  } else if layers[wall].sample.hides(layers[at].sample) {
-    "hidden by layer {wall + 1}, so a merge discards it"
-  } else {
-    "covered by layer {wall + 1}, but level with it, so a merge keeps it"
+fn remark(fate: Fate) -> Text? {
+  match fate {
+    :in_front => none
+    :opaque => "opaque"
+    :level_with(wall) => "covered by layer {wall + 1}, but level with it, so a merge keeps it"
+    :hidden_by(wall) => "hidden by layer {wall + 1}, so a merge discards it"
   }
 }
 
