@@ -1,11 +1,17 @@
 // Flattens deep pixels to one color each, by laying each sample over those behind it.
 import io
 import ./headers { Header }
+import ./numbers { Number, Opacity }
 import ./rows { Row, Sample }
+
+const negative_zero_bits = 0x8000_0000_0000_0000
 
 // The samples of a pixel so far, from near to far. `showing` is how much of the next one will show
 // through them.
 pub type Composite { pub readonly showing: F64, pub readonly color: List<F64> }
+  claim 0.0 <= @showing <= 1.0
+  // Adding 0 would change a negative zero.
+  claim every value in @color { value.bits() != negative_zero_bits }
 
 pub fn Composite.new(channel_count: Size) -> Composite {
   Composite { showing: 1.0, color: List.filled(channel_count, 0.0) }
@@ -14,11 +20,70 @@ pub fn Composite.new(channel_count: Size) -> Composite {
 pub fn Composite.add_behind(edit self, sample: Sample) {
   require sample.color.size == @color.size
 
+  // Nothing shows through an opaque sample, and what doesn't show changes nothing.
+  claim if sample.opacity == 1.0 { @showing == 0.0 }
+  claim if old @showing == 0.0 { identical(self, old self) }
+
   for channel, value in sample.color { @color[channel] += @showing * value }
   @showing *= 1.0 - F64(sample.opacity)
 }
 
 pub fn Composite.opacity(self) -> F64 { 1.0 - @showing }
+
+// How much shows through these samples.
+spec fn showing_after(pixel: [Sample]) -> F64 {
+  claim 0.0 <= result <= 1.0
+  claim if any sample in pixel { sample.opacity == 1.0 } { result == 0.0 }
+
+  last = pixel.last() else return 1.0
+  showing_after(pixel[..pixel.size - 1]) * (1.0 - F64(last.opacity))
+}
+
+// What these samples add up to in one channel.
+spec fn value_after(pixel: [Sample], channel: Int) -> F64 {
+  claim result.bits() != negative_zero_bits
+
+  last = pixel.last() else return 0.0
+  nearer = pixel[..pixel.size - 1]
+  value_after(nearer, channel) + showing_after(nearer) * F64(last.color.get(channel) else 0.0)
+}
+
+spec fn is_flattened(composite: Composite, pixel: [Sample]) -> Bool {
+  identical(composite.showing, showing_after(pixel))
+    and every channel, value in composite.color { identical(value, value_after(pixel, channel)) }
+}
+
+fn flattened(pixel: [Sample], channel_count: Size) -> Composite {
+  claim result.color.size == channel_count and is_flattened(result, pixel)
+
+  var composite = Composite(channel_count)
+  for at, sample in pixel {
+    invariant composite.color.size == channel_count and is_flattened(composite, pixel[..at])
+
+    composite.add_behind(sample)
+  }
+
+  composite
+}
+
+// A pixel flattens to the same bits whether or not its row has been merged.
+pub proof fn discarding_changes_nothing(samples: List<Sample>, x: i32, channel_count: Size) {
+  spec whole = Row(samples).samples.filter(sample => sample.x == x)
+  spec kept = rows.merge(samples).samples.filter(sample => sample.x == x)
+  claim if flattened(whole, channel_count) returns was
+      and flattened(kept, channel_count) returns now {
+    identical(now, was)
+  }
+
+  rows.hidden_come_after_a_wall(samples, x)
+  prove every channel in 0..channel_count {
+    identical(value_after(kept, channel), value_after(whole, channel))
+  } by {
+    hidden_add_nothing(whole, samples, channel)
+  }
+
+  hidden_add_nothing(whole, samples, 0)
+}
 
 // Formats a number that was worked out, as opposed to one that was stored.
 pub fn six_places(value: F64) -> Text {
@@ -53,10 +118,46 @@ fn write_lines(start_x: Int, end_x: Int, y: i32, values: Str, add: fn([u8]) fail
 }
 
 fn cells(pixel: [Sample], channel_count: Size) -> Text {
-  var composite = Composite(channel_count)
-  for sample in pixel { composite.add_behind(sample) }
-
+  composite = flattened(pixel, channel_count)
   var text = six_places(composite.opacity())
   for value in composite.color { text.add(",{six_places(value)}") }
   text
+}
+
+// ## Lemmas
+
+proof fn nothing_shows(showing: F64, opacity: Opacity, sum: F64, value: Number) {
+  require showing == 0.0, sum.bits() != negative_zero_bits
+
+  claim identical(showing * (1.0 - F64(opacity)), showing)
+  claim identical(sum + showing * F64(value), sum)
+}
+
+proof fn hidden_add_nothing(pixel: [Sample], all: [Sample], channel: Int) {
+  require rows.walls_come_first(pixel, all)
+
+  spec kept = pixel.filter(sample => not rows.is_hidden(sample, all))
+  claim identical(showing_after(kept), showing_after(pixel))
+  claim identical(value_after(kept, channel), value_after(pixel, channel))
+
+  if pixel.last() is some(last) {
+    spec nearer = pixel[..pixel.size - 1]
+    spec kept_nearer = nearer.filter(sample => not rows.is_hidden(sample, all))
+    hidden_add_nothing(nearer, all, channel)
+    if rows.is_hidden(last, all) {
+      prove identical(kept, kept_nearer)
+      prove showing_after(nearer) == 0.0
+      nothing_shows(
+        showing_after(nearer),
+        last.opacity,
+        value_after(nearer, channel),
+        last.color.get(channel) else 0.0,
+      )
+      prove identical(showing_after(pixel), showing_after(nearer))
+      prove identical(value_after(pixel, channel), value_after(nearer, channel))
+    } else {
+      prove identical(kept, kept_nearer + [last])
+      prove identical(kept[..kept.size - 1], kept_nearer)
+    }
+  }
 }

@@ -1,5 +1,3 @@
-import ./numbers { Number, Opacity }
-
 fn sample(depth: Number, opacity: Opacity, red: Number) -> Sample {
   Sample { x: 0, depth, opacity, color: [red] }
 }

@@ -126,6 +126,35 @@ pub proof fn front_is_kept(samples: List<Sample>, front: Sample) {
   claim merge(samples).samples.count_of(front) == samples.count_of(front)
 }
 
+// Each hidden sample in the pixel comes after an opaque one.
+pub spec fn walls_come_first(pixel: [Sample], all: [Sample]) -> Bool {
+  every at, sample in pixel {
+    if is_hidden(sample, all) {
+      any wall in pixel[..at] { wall.opacity == 1.0 }
+    }
+  }
+}
+
+pub proof fn hidden_come_after_a_wall(samples: List<Sample>, x: i32) {
+  spec pixel = Row(samples).samples.filter(sample => sample.x == x)
+  claim walls_come_first(pixel, samples)
+  claim identical(
+    merge(samples).samples.filter(sample => sample.x == x),
+    pixel.filter(sample => not is_hidden(sample, samples)),
+  )
+
+  spec sorted = Row(samples).samples
+  prove every sample: Sample { is_hidden(sample, sorted) == is_hidden(sample, samples) }
+  filters_commute(sorted, samples, x)
+}
+
+proof fn filters_commute(row: [Sample], all: [Sample], x: i32) {
+  claim identical(
+    row.filter(sample => not is_hidden(sample, all)).filter(sample => sample.x == x),
+    row.filter(sample => sample.x == x).filter(sample => not is_hidden(sample, all)),
+  )
+}
+
 // No amount of smoke discards anything.
 pub proof fn smoke_hides_nothing(samples: List<Sample>) {
   require every sample in samples { sample.opacity < 1.0 }
