@@ -46,10 +46,12 @@ spec fn are_readers_of(inputs: [Path], readers: [Reader]) -> Bool {
 
 fn open_all(inputs: [Path]) -> List<Reader> {
   claim if succeeds { are_readers_of(inputs, result) }
+  claim every deep_file.open(path) returned _ { inputs.has(path) }
 
   var readers = List<Reader>()
   for at, path in inputs {
     invariant are_readers_of(inputs[..at], readers)
+    invariant every deep_file.open(opened) returned _ { inputs.has(opened) }
 
     readers.push(deep_file.open(path))
   }
@@ -110,7 +112,13 @@ pub fn dump(path: Path) {
 const standard_output: Path = "/dev/stdout"
 
 fn refuse_to_overwrite(inputs: [Path], out: Path) {
-  for input in inputs {
+  claim if succeeds {
+    every input in inputs { io.is_same_file(input, out) returned false }
+  }
+
+  for at, input in inputs {
+    invariant every each in inputs[..at] { io.is_same_file(each, out) returned false }
+
     if io.is_same_file(input, out) { fail output_is_input(out) }
   }
 }

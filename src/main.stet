@@ -2,6 +2,7 @@
 import cli
 import io
 import ./commands
+import ./deep_file
 
 // Builds, merges and inspects deep pixel files, which hold many depth samples for each pixel.
 type Command =
@@ -26,6 +27,19 @@ data Table {
 Command is cli.Cli
 Output is cli.Cli { out as "-o --out FILE" }
 Table is cli.Cli { out as "-o --out FILE" }
+
+// A file is only ever changed by a save that's all or nothing.
+claim never uses files except [files.read, io.save_or_print]
+
+// No command saves over a deep file or a text file that it has opened by name.
+claim before io.save_or_print(out, _) {
+  if out is some(output) {
+    (every deep_file.open(input) returned _ { io.is_same_file(input, output) returned false })
+      and every io.reader_or_stdin(source) returned _ {
+        if source is some(input) { io.is_same_file(input, output) returned false }
+      }
+  }
+}
 
 fn paths_of(files: Files) -> List<Path> { files.map(file => file.path()) }
 

@@ -1,7 +1,7 @@
 // These tests run the real main on a simulated machine.
 import server/scenarios {
-  CommandResult, check_all_or_nothing, check_concurrent, read_file, read_file_bytes, run_command,
-  write_file,
+  CommandResult, main_host, check_all_or_nothing, check_concurrent, read_file, read_file_bytes,
+  run_command, write_file,
 }
 
 const smoke = """
@@ -136,17 +136,6 @@ test "a merge won't overwrite an input, and needs at least one" with scenarios {
   })
 }
 
-test "damage in an input's last row stops the merge, and leaves no output" with scenarios {
-  with_tool(() => {
-    var contents = read_file_bytes("actor.deep") else panic("it was just built")
-    contents[contents.size - 44] ^= 1
-    write_file("actor.deep", contents)
-    expect run_command("merge smoke.deep actor.deep -o shot.deep")
-      == refused("\"actor.deep\": row 1 is damaged: its checksum is wrong")
-    expect read_file_bytes("shot.deep") is none
-  })
-}
-
 test "whatever fails, a merge leaves the old file or the new one" with scenarios {
   with_tool(() => {
     expect run_command("merge smoke.deep -o shot.deep") == CommandResult {}
@@ -263,6 +252,73 @@ test "the table reaches the last possible pixel" with scenarios {
     expect run_command("build - -o edge", input: text) == CommandResult {}
     expect run_command("flatten edge")
       == printed("x,y,opacity\n2147483646,{last},0.000000\n{last},{last},1.000000")
+  })
+}
+
+// ## When a command fails
+
+fn all_files() -> Map<Text, List<u8>> { main_host().edit_disk(disk => copy disk.files) }
+
+test "whatever fails, flatten leaves the old table or the new one" with scenarios {
+  with_tool(() => {
+    if each(true, false) { write_file("shot.csv", "an old table") }
+    check_all_or_nothing("flatten actor.deep -o shot.csv")
+  })
+}
+
+test "a table that takes several writes is saved all or nothing too" with scenarios {
+  with_tool(() => {
+    text = "rectangle 0 0 4999 1\nchannels R\n4999 1 1 1 1"
+    expect run_command("build - -o wide", input: text) == CommandResult {}
+    write_file("wide.csv", "an old table")
+    check_all_or_nothing("flatten wide -o wide.csv")
+  })
+}
+
+test "a full disk is reported, and leaves every file as it was" with scenarios {
+  command = each("build smoke.txt", "merge smoke.deep actor.deep", "flatten actor.deep")
+  with_tool(() => {
+    if each(true, false) { write_file("shot", "an old output") }
+    main_host().edit_disk(disk => { disk.free_bytes = 20 })
+    before = all_files()
+    expect run_command("{command} -o shot") == refused("\"shot\": the disk is full")
+    expect all_files() == before
+  })
+}
+
+fn damage_last_row(path: Str) {
+  var contents = read_file_bytes(path) else panic("it was just built")
+  table_start = Int(contents.load_le64(contents.size - 8))
+  contents[table_start - 8] ^= 1
+  write_file(path, contents)
+}
+
+test "damage in the last row stops a command, and leaves every file as it was" with scenarios {
+  command = each(
+    "merge smoke.deep actor.deep -o shot",
+    "flatten actor.deep -o shot",
+    "flatten actor.deep --skip-empty -o shot",
+    "explain 0 1 smoke.deep actor.deep",
+  )
+  with_tool(() => {
+    damage_last_row("actor.deep")
+    if each(true, false) { write_file("shot", "an old output") }
+    before = all_files()
+    expect run_command(command)
+      == refused("\"actor.deep\": row 1 is damaged: its checksum is wrong")
+    expect all_files() == before
+  })
+}
+
+test "a command that's printing fails at a damaged row, and prints none of it" with scenarios {
+  command = each("dump", "flatten")
+  with_tool(() => {
+    whole = run_command("{command} actor.deep").stdout
+    damage_last_row("actor.deep")
+    ended = run_command("{command} actor.deep")
+    expect ended.exit_code == 1 and ended.stderr.contains("row 1 is damaged")
+    expect whole.starts_with(ended.stdout)
+    expect not ended.stdout.contains("0.75")
   })
 }
 
