@@ -76,7 +76,7 @@ pub fn samples_in_row(reader: Reader, y: i32, merged: Header) -> List<Sample> {
 // ## Reading a row from each file
 
 // One file's share of a row.
-pub data Part { channels: List<Text>, row: Row }
+pub data Part { channels: [Text], row: Row }
 
 spec fn are_parts_of(readers: [Reader], y: i32, parts: [Part]) -> Bool {
   parts.size == readers.size and every i, reader in readers {
