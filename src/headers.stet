@@ -11,7 +11,14 @@ pub fn Rectangle.of(left: i32, top: i32, right: i32, bottom: i32) -> Rectangle? 
 }
 
 pub fn Rectangle.contains(self, x: i32, y: i32) -> Bool {
+  claim result == is_inside(self, x, y)
+
   @left <= x <= @right and @top <= y <= @bottom
+}
+
+// Claims use this, so that a slip in `contains` can't change what they say.
+pub spec fn is_inside(rectangle: Rectangle, x: Int, y: Int) -> Bool {
+  rectangle.left <= x <= rectangle.right and rectangle.top <= y <= rectangle.bottom
 }
 
 const name_characters = ascii_set_where(c => c.is_letter() or c.is_digit() or c is '_' | '.' | '-')
@@ -50,7 +57,7 @@ pub spec fn Header.fits_ys(self, ys: [i32]) -> Bool {
 // Each sample is inside the rectangle, and has a value for each channel.
 pub spec fn Header.fits_row(self, y: i32, row: Row) -> Bool {
   every sample in row.samples {
-    @rectangle.contains(sample.x, y) and sample.color.size == @channels.size
+    is_inside(@rectangle, sample.x, y) and sample.color.size == @channels.size
   }
 }
 
@@ -88,7 +95,7 @@ pub proof fn union_ignores_order(a: [Header], b: [Header]) {
 }
 
 pub spec fn encloses(outer: Rectangle, inner: Rectangle) -> Bool {
-  outer.contains(inner.left, inner.top) and outer.contains(inner.right, inner.bottom)
+  is_inside(outer, inner.left, inner.top) and is_inside(outer, inner.right, inner.bottom)
 }
 
 fn around(a: Rectangle, b: Rectangle) -> Rectangle {

@@ -1,19 +1,26 @@
 // Merges open files, a row at a time.
 import io
 import ./deep_file { Reader }
-import ./headers { Header }
+import ./headers { Header, Rectangle }
 import ./rows { Row, Sample }
 
 // Returns the header of the image that these files merge into.
 pub fn header_of(readers: [Reader]) -> Header {
-  claim result == headers.union(readers.map(reader => reader.header))
-  claim covers(result, readers)
+  // It has just the files' channels, and the smallest rectangle around them all.
+  claim every name: Text {
+    result.channels.has(name) == any reader in readers { reader.header.channels.has(name) }
+  }
+
+  claim covers(result.rectangle, readers)
+  claim every other: Rectangle {
+    if covers(other, readers) { headers.encloses(other, result.rectangle) }
+  }
 
   headers.union(readers.map(reader => reader.header))
 }
 
-spec fn covers(merged: Header, readers: [Reader]) -> Bool {
-  every reader in readers { headers.encloses(merged.rectangle, reader.header.rectangle) }
+spec fn covers(outer: Rectangle, readers: [Reader]) -> Bool {
+  every reader in readers { headers.encloses(outer, reader.header.rectangle) }
 }
 
 // Passes the merged file to `add`.
@@ -56,12 +63,12 @@ fn ys_of(readers: [Reader]) -> List<i32> {
 }
 
 fn merged_row(readers: [Reader], y: i32, merged: Header) -> Row {
-  claim if succeeds and covers(merged, readers) { merged.fits_row(y, result) }
+  claim if succeeds and covers(merged.rectangle, readers) { merged.fits_row(y, result) }
 
   parts = read_parts(readers, y)
-  prove if covers(merged, readers) {
+  prove if covers(merged.rectangle, readers) {
     every sample in pooled(parts, merged.channels) {
-      merged.rectangle.contains(sample.x, y) and sample.color.size == merged.channels.size
+      headers.is_inside(merged.rectangle, sample.x, y) and sample.color.size == merged.channels.size
     }
   }
 
