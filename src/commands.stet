@@ -48,15 +48,7 @@ fn open_all(inputs: [Path]) -> List<Reader> {
   claim if succeeds { are_readers_of(inputs, result) }
   claim every deep_file.open(path) returned _ { inputs.has(path) }
 
-  var readers = List<Reader>()
-  for at, path in inputs {
-    invariant are_readers_of(inputs[..at], readers)
-    invariant every deep_file.open(opened) returned _ { inputs.has(opened) }
-
-    readers.push(deep_file.open(path))
-  }
-
-  readers
+  inputs.map(path => deep_file.open(path))
 }
 
 // Explains a pixel of one file, or of the image that several would merge into.
@@ -116,9 +108,7 @@ fn refuse_to_overwrite(inputs: [Path], out: Path) {
     every input in inputs { io.is_same_file(input, out) returned false }
   }
 
-  for at, input in inputs {
-    invariant every each in inputs[..at] { io.is_same_file(each, out) returned false }
-
+  for input in inputs {
     if io.is_same_file(input, out) { fail output_is_input(out) }
   }
 }

@@ -12,20 +12,7 @@ spec fn samples_of(layers: [Layer]) -> List<Sample> { layers.map(layer => layer.
 
 fn comes_before(a: Layer, b: Layer) -> Bool { a.sample < b.sample }
 
-proof fn order_is_valid(layers: [Layer]) {
-  claim is_strict_weak_order(layers, comes_before)
-
-  prove every a in layers {
-    every b in layers {
-      every c in layers {
-        not (comes_before(a, b) and comes_before(b, a))
-          and (not comes_before(a, c) or comes_before(a, b) or comes_before(b, c))
-      }
-    }
-  } by {
-    rows.order_is_consistent(a.sample, b.sample, c.sample)
-  }
-}
+proof fn order_is_valid(layers: [Layer]) { claim is_strict_weak_order(layers, comes_before) }
 
 // Puts one pixel's layers in order, and returns the fate of each.
 fn judge(edit layers: List<Layer>) -> List<Fate> {

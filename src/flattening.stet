@@ -142,22 +142,14 @@ proof fn hidden_add_nothing(pixel: [Sample], all: [Sample], channel: Int) {
 
   if pixel.last() is some(last) {
     spec nearer = pixel[..pixel.size - 1]
-    spec kept_nearer = nearer.filter(sample => not rows.is_hidden(sample, all))
     hidden_add_nothing(nearer, all, channel)
     if rows.is_hidden(last, all) {
-      prove identical(kept, kept_nearer)
-      prove showing_after(nearer) == 0.0
       nothing_shows(
         showing_after(nearer),
         last.opacity,
         value_after(nearer, channel),
         last.color.get(channel) else 0.0,
       )
-      prove identical(showing_after(pixel), showing_after(nearer))
-      prove identical(value_after(pixel, channel), value_after(nearer, channel))
-    } else {
-      prove identical(kept, kept_nearer + [last])
-      prove identical(kept[..kept.size - 1], kept_nearer)
     }
   }
 }

@@ -90,7 +90,6 @@ pub proof fn union_ignores_order(a: [Header], b: [Header]) {
 
   claim union(a) == union(b)
 
-  permutation_has_same_items(a, b)
   same_members_sorted(union(a).channels, union(b).channels, name_comes_before)
 }
 

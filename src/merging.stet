@@ -159,6 +159,7 @@ pub proof fn order_of_parts_is_ignored(a: [Part], b: [Part], channels: [Text]) {
     identical(first, second)
   }
 
+  // A sample's count in the pool is a sum over the parts, which their order can't change.
   prove every sample: Sample {
     pooled(a, channels).count_of(sample) == pooled(b, channels).count_of(sample)
   } by {

@@ -103,7 +103,6 @@ pub fn encode(row: Row, channel_count: u32) -> List<u8> {
     put_sample(edit out, sample)
   }
 
-  prove is_laid_out(out, counts, row.samples)
   out
 }
 

@@ -109,11 +109,6 @@ pub proof fn arrival_order_is_ignored(a: List<Sample>, b: List<Sample>) {
   permutation_sorted(Row(a).samples, sorted, comes_before)
 }
 
-pub proof fn order_is_consistent(a: Sample, b: Sample, c: Sample) {
-  claim not (a < b and b < a)
-  claim if a < c { a < b or b < c }
-}
-
 proof fn only_identical_samples_tie(a: Sample, b: Sample) {
   claim comes_before(a, b) or comes_before(b, a) or identical(a, b)
 }
