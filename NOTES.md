@@ -8,6 +8,9 @@ SPEC.md is silent on these, so each was decided here.
 - **Is a sample that's in two files one sample or two?** It's two, so merging smoke with itself makes
   it thicker.
 - **Does a sample have a thickness?** No, it has one depth. Smoke is many translucent samples.
+- **Does rule 6 cover a command that's killed, or stopped by Ctrl-C?** For the output's own name, yes:
+  it holds the old file or the new one. But the unfinished copy stays beside it, hidden as
+  `.NAME.….saving~`, until that output is next saved.
 
 ## Rules that must always hold
 1. A pixel's samples run from near to far, in every file that's written or accepted.
@@ -29,9 +32,11 @@ SPEC.md is silent on these, so each was decided here.
   can't be x, y, depth or opacity. A channel named A or Z is an ordinary color. A file may have none.
 - A sample outside its file's rectangle is refused, and so is explaining a pixel outside the
   rectangle that the files would merge to.
-- An output that is one of the inputs is refused. Any other existing output is replaced.
+- An output that is one of the inputs is refused, even if a link, `< FILE` or `>> FILE` makes it so.
+  Any other existing output is replaced.
 - The flattened table runs from top to bottom and left to right, with six decimal places. An empty
   pixel is all zeros.
+- `explain` lists identical samples from different files in the order of the files' names.
 - A row is checked when it's read. So `explain` doesn't notice damage in other rows, and a command
   that's printing may have printed earlier rows before it stops at a damaged one.
 - A deep file is read by its offsets, so it can't come from a pipe.

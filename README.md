@@ -70,24 +70,40 @@ at a time.
 
 ## What's proved, and what's tested
 
-Proved, for every row:
-- Each pixel's samples run from near to far, in any row that's built, merged or read.
-- Given a row's samples, a merge keeps exactly those that no fully opaque sample in the same pixel is
-  strictly nearer than. So the front of a pixel is never lost, and smoke never discards anything.
-- The merged row is the same whatever order those samples arrive in.
-- The counts in a row's bytes match the samples that it was made from, and the bytes after them are
-  the size of just that many samples. A row is read only if the same holds.
-- Fitting a sample to a new list of channels keeps its column, depth, opacity and named colors.
+The proofs are about commands that finish. They don't rule out a panic or running out of memory, and
+those about an input's rows suppose that nothing changes the file while it's being read.
 
-It's also proved that the merged rectangle covers every input's, and that the merged channels are
-just those that some input has.
+Proved:
+- **Order.** Each pixel's samples run from near to far, in any row that's built, merged or read.
+- **Merging.** A merge reads every row that any input's table lists. Each row that it makes has just
+  the inputs' samples there that no fully opaque sample in the same pixel is strictly nearer than.
+  They keep their column, depth, opacity and named colors. So the front of a pixel is never lost, and
+  smoke never discards anything.
+- **The merged header.** It has the smallest rectangle around the inputs, and just the channels that
+  some input has. Any header lists each channel once, sorted by name.
+- **The order of the files** makes no difference to the merged header, or to any merged row.
+- **A row's bytes** are counts that match its samples, then those samples, and nothing more. They read
+  back bit for bit. Bytes that aren't those of some row are refused, and all others are decoded.
+- **A file's rows,** whether written or read, run from top to bottom with none twice. Their samples
+  are inside the rectangle, and have a value for each channel.
+- **Flattening** a pixel's samples gives the same opacity and colors, bit for bit, with or without
+  those that a merge discards.
+- **Explaining.** Given a pixel's layers, `explain` orders them as a merge does, and judges hidden just
+  those that a merge discards. The layer that it blames is opaque and strictly nearer.
+- **Saving.** Files are changed only by one call of the standard library, `io.save_or_print`. It's
+  made only after the system has said that the output isn't any input that was opened by name.
 
 Only tested:
-- Gathering each row's samples from the files, and sorting the channels, and so that whole files merge
-  to the same bytes in any order or in stages. Merges are compared with a plain model.
-- That samples read back exactly from text and from bytes, and that good files are accepted.
-- Flattening and explaining, and that discarding samples doesn't change the flattened colors.
-- That inputs aren't overwritten, and that a kill, a power cut or a failing disk during `build` or
-  `merge` leaves the old output or the new one.
+- The file around the rows: the header's bytes, the checksums, writing each row and the table of
+  offsets in their places, and that good files are accepted. So it's also only tested that whole
+  files merge to the same bytes in any order or in stages. Merges of files with any shapes and
+  channels are compared with a plain model.
+- Reading and printing text, and so that `build` stores just the samples in its text.
+- Splitting a row into pixels for `flatten`, gathering a pixel's layers for `explain`, and all that
+  those two print. Both are compared with the model, on every pixel.
+- That a kill, a power cut, a failing or full disk, or a damaged row during `build`, `merge` or
+  `flatten -o` leaves the old output or the new one.
+- That an input isn't overwritten by way of a link, `< FILE` or `>> FILE`.
 
-Checked at run time: each file's checksums, row offsets, rectangle and channel names.
+Checked at run time: each input's checksums, row offsets, rectangle, channel names, counts, numbers
+and order of samples.
