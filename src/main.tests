@@ -1,4 +1,5 @@
 // These tests run the real main on a simulated machine.
+import sim
 import server/scenarios {
   CommandResult, main_host, check_all_or_nothing, check_concurrent, read_file, read_file_bytes,
   run_command, write_file,
@@ -319,6 +320,29 @@ test "a command that's printing fails at a damaged row, and prints none of it" w
     expect ended.exit_code == 1 and ended.stderr.contains("row 1 is damaged")
     expect whole.starts_with(ended.stdout)
     expect not ended.stdout.contains("0.75")
+  })
+}
+
+// ## When another program rewrites an input
+
+// Two takes of one shot. They're the same size, so every row of one is where the other has it.
+fn take_text(red: Int) -> Text {
+  "rectangle 0 0 0 1\nchannels R\n0 0 5 1 {red}\n0 1 5 1 {red}\n"
+}
+
+test "a merge never has rows from two takes of one input" with scenarios {
+  with_tool(() => {
+    expect run_command("build - -o in", input: take_text(1)) == CommandResult {}
+    expect run_command("build - -o retake", input: take_text(2)) == CommandResult {}
+    retake = read_file_bytes("retake") else panic("it was just built")
+    _ = sim.pause_at_file_operation(
+      each(1..=40),
+      1m,
+      () => run_command("merge in -o out"),
+      _ => write_file("in", retake),
+    )
+
+    expect not run_command("dump out").stdout.contains("0 0 5 1 1\n0 1 5 1 2")
   })
 }
 
