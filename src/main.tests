@@ -1,5 +1,6 @@
 // These tests run the real main on a simulated machine.
 import sim
+import tasks
 import server/scenarios {
   CommandResult, main_host, check_all_or_nothing, check_concurrent, read_file, read_file_bytes,
   run_command, write_file,
@@ -325,24 +326,70 @@ test "a command that's printing fails at a damaged row, and prints none of it" w
 
 // ## When another program rewrites an input
 
-// Two takes of one shot. They're the same size, so every row of one is where the other has it.
-fn take_text(red: Int) -> Text {
-  "rectangle 0 0 0 1\nchannels R\n0 0 5 1 {red}\n0 1 5 1 {red}\n"
+// One take of a shot. The comment is so long that the text takes several reads.
+fn take_text(red: Int, bottom: Int) -> Text {
+  "rectangle 0 0 0 {bottom}\nchannels R\n0 0 5 1 {red}\n{"#".repeat(70_000)}\n"
+    + List.filled_by(bottom, above => "0 {above + 1} 5 1 {red}\n").join("")
 }
 
-test "a merge never has rows from two takes of one input" with scenarios {
-  with_tool(() => {
-    expect run_command("build - -o in", input: take_text(1)) == CommandResult {}
-    expect run_command("build - -o retake", input: take_text(2)) == CommandResult {}
-    retake = read_file_bytes("retake") else panic("it was just built")
-    _ = sim.pause_at_file_operation(
-      each(1..=40),
-      1m,
-      () => run_command("merge in -o out"),
-      _ => write_file("in", retake),
-    )
+// Returns the input that gives this text to the command.
+fn input_for(command: Str, text: Str) -> List<u8> {
+  if command.starts_with("build") { return text.bytes }
+  expect run_command("build - -o take", input: text) == CommandResult {}
+  read_file_bytes("take") else panic("it was just built")
+}
 
-    expect not run_command("dump out").stdout.contains("0 0 5 1 1\n0 1 5 1 2")
+// Writes over the file in place, as `cp` does.
+fn rewrite_input(contents: [u8]) {
+  _ = tasks.sleep(1s)
+  main_host().edit_disk(disk => disk.write_file("in", contents))
+}
+
+// Returns how the command ended, and what its output file then holds.
+fn outcome_of(command: Str) -> (CommandResult, List<u8>?) {
+  write_file("out", "an old output")
+  (run_command(command), read_file_bytes("out"))
+}
+
+test "a command uses one take of a rewritten input, or says that it changed" with scenarios {
+  command = each(
+    "build in -o out",
+    "merge in -o out",
+    "merge smoke.deep in -o out",
+    "flatten in -o out",
+    "flatten in --skip-empty",
+    "dump in",
+    "explain 0 1 in in",
+  )
+  with_tool(() => {
+    first = input_for(command, take_text(red: 1, bottom: 1))
+
+    // If the retake is the same size, each of its rows is where the first take had it.
+    retake = input_for(command, take_text(red: 2, bottom: each(1, 2)))
+    rewrite_input(retake)
+    of_retake = outcome_of(command)
+    rewrite_input(first)
+    of_first = outcome_of(command)
+
+    var operation = 1
+    while sim.pause_at_file_operation(
+      operation,
+      1m,
+      () => outcome_of(command),
+      _ => rewrite_input(retake),
+    ) is (outcome, some(_)) {
+      if outcome != of_first and outcome != of_retake {
+        (ended, saved) = outcome
+        expect ended.stderr == "deepmerge: \"in\": it has changed since it was read\n"
+        expect ended.exit_code == 1 and of_first.0.stdout.starts_with(ended.stdout)
+        expect saved == copy "an old output".bytes
+      }
+
+      rewrite_input(first)
+      operation += 1
+    }
+
+    expect operation > 1
   })
 }
 
