@@ -20,6 +20,8 @@ SPEC.md is silent on these, so each was decided here.
 4. Each row's counts match its stored samples exactly. A row where they don't is refused.
 5. Discarding hidden samples never changes the flattened picture.
 6. A command never changes its inputs, and one that fails leaves no partly written file.
+7. No output mixes two versions of an input. If a file is rewritten in place while it's being read,
+   the command stops, or `build` reads its text again. A change is seen by the file's size and time.
 
 ## Other rules
 - `build` keeps hidden samples. Only `merge` discards them, and it may be given a single file.

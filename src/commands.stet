@@ -17,12 +17,17 @@ pub fn build(source: Path?, out: Path) {
     refuse_to_overwrite_stdin(out)
   }
 
-  text = io.reader_or_stdin(source).read_all()
-  image = text_format.parse(text.utf8_lossy())
+  image = text_format.parse(read_text(source).utf8_lossy())
 
   ys = image.rows.map(row => row.0)
   by_y = Map.of_pairs(image.rows)
   io.save_or_print(out, add => deep_file.write(image.header, ys, add, y => by_y[y]))
+}
+
+// These calls read a file again if it's rewritten meanwhile, which an io.Reader doesn't.
+fn read_text(source: Path?) -> List<u8> {
+  if source is some(path) { return io.read(path) }
+  if io.open_stdin() is some(file) { file.read_all() } else { io.read_stdin() }
 }
 
 // Holds only one row of samples in memory at a time.

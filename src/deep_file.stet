@@ -13,6 +13,7 @@ import io
 import ./headers { Header, Rectangle }
 import ./row_format
 import ./rows { Row }
+import ./steady_file { SteadyFile }
 
 const signature = "DEEPPIX1"
 const rectangle_size = 16
@@ -101,7 +102,7 @@ fn sealed(take section: List<u8>) -> List<u8> {
 data Place { y: i32, start: Size, end: Size }
 
 // An open file whose header and row offsets have been checked. Each row is checked as it's read.
-pub type Reader { pub readonly header: Header, file: io.File, places: List<Place> }
+pub type Reader { pub readonly header: Header, file: SteadyFile, places: List<Place> }
   claim @header.fits_ys(ys_of(@places))
 
 spec fn ys_of(places: [Place]) -> List<i32> { places.map(place => place.y) }
@@ -146,15 +147,15 @@ pub fn open(path: Path) -> Reader {
 
   claim if succeeds { result.name() == path.display() }
 
-  file = io.open(path)
+  file = steady_file.open(path)
   (header, places) = read_layout(file) catch Fault(fault) {
-    fail Unreadable { name: file.name, fault }
+    fail Unreadable { name: file.name(), fault }
   }
 
   Reader { header, file, places }
 }
 
-pub fn Reader.name(self) -> Str { @file.name }
+pub fn Reader.name(self) -> Str { @file.name() }
 
 // Returns the rows that have samples, from top to bottom.
 pub fn Reader.ys(self) -> List<i32> {
@@ -193,7 +194,7 @@ fn Reader.read_row(self, place: Place) -> Row {
   row
 }
 
-fn read_layout(file: io.File) -> (Header, List<Place>) {
+fn read_layout(file: SteadyFile) -> (Header, List<Place>) {
   found = file.read_exact(0, signature.size) else fail Fault.not_deep
   if found != signature.bytes { fail Fault.not_deep }
 
@@ -214,7 +215,7 @@ fn read_layout(file: io.File) -> (Header, List<Place>) {
 }
 
 // Returns the section without its checksum, or none if that's missing or wrong.
-fn read_section(file: io.File, start: Size, end: Int) -> List<u8>? {
+fn read_section(file: SteadyFile, start: Size, end: Int) -> List<u8>? {
   size = end - start - checksum_size
   if size < 0 { return none }
 
