@@ -47,6 +47,8 @@ for command in flatten dump 'explain 0 0'; do
   expect_text err "the output can't be one of the inputs"
 done
 
+expect_exit 1 sh -c '"$PROGRAM" dump wall.deep >> wall.deep 2>&1'
+
 cmp wall.txt was.txt
 cmp wall.deep was.deep
 
