@@ -47,12 +47,30 @@ for command in flatten dump 'explain 0 0'; do
   expect_text err "the output can't be one of the inputs"
 done
 
-expect_exit 1 sh -c '"$PROGRAM" dump wall.deep >> wall.deep 2>&1'
-
 cmp wall.txt was.txt
 cmp wall.deep was.deep
 
+# No stream carries anything into an input, whether the command would succeed or has a complaint.
+for command in 'build in -o new' 'build - -o new < in' 'merge in -o new' 'merge missing in -o new' \
+    'explain 0 0 in' 'explain 9 9 wall.deep in' 'flatten in' 'flatten in -o new' 'dump in'; do
+  for input in wall.deep wall.txt; do
+    cp $input in
+    for streams in '>> in' '1<> in'; do
+      sh -c "\"\$PROGRAM\" $command $streams" 2> err || true
+      cmp $input in
+    done
+
+    for streams in '2>> in' '2<> in' '>> in 2>&1'; do
+      expect_exit 1 sh -c "\"\$PROGRAM\" $command $streams"
+      cmp $input in
+    done
+  done
+done
+
 # Other redirections still work.
+expect_exit 1 sh -c '"$PROGRAM" dump wall.txt >> log 2>&1'
+expect_text log 'not a deep pixel file'
+expect_exit 0 sh -c '"$PROGRAM" dump wall.deep 2>&-'
 expect_exit 0 "$PROGRAM" build - -o was.deep < wall.txt
 cmp wall.deep was.deep
 expect_exit 0 sh -c '"$PROGRAM" dump wall.deep >> log'
