@@ -36,6 +36,8 @@ SPEC.md is silent on these, so each was decided here.
   rectangle that the files would merge to.
 - An output that is one of the inputs is refused, even if a link, `< FILE` or `>> FILE` makes it so.
   Any other existing output is replaced.
+- If standard error is one of the inputs, as after `2>> FILE`, a command exits with 1 and says nothing.
+  A wrong command line has no inputs, so its message is still printed there.
 - The flattened table runs from top to bottom and left to right, with six decimal places. An empty
   pixel is all zeros.
 - `explain` lists identical samples from different files in the order of the files' names.

@@ -13,8 +13,8 @@ import ./text_format
 pub fn build(source: Path?, out: Path) {
   if source is some(path) {
     refuse_to_overwrite([path], out)
-  } else {
-    refuse_to_overwrite_stdin(out)
+  } else if is_standard_input(out) {
+    fail output_is_input(out)
   }
 
   image = text_format.parse(read_text(source).utf8_lossy())
@@ -107,6 +107,7 @@ pub fn dump(path: Path) {
 
 // After `>> FILE`, printing would add to that file.
 const standard_output: Path = "/dev/stdout"
+const standard_error: Path = "/dev/stderr"
 
 fn refuse_to_overwrite(inputs: [Path], out: Path) {
   claim if succeeds {
@@ -119,11 +120,18 @@ fn refuse_to_overwrite(inputs: [Path], out: Path) {
 }
 
 // After `< FILE`, standard input is that file.
-fn refuse_to_overwrite_stdin(out: Path) {
-  if Stdin.stat_file() is :ok(input)
-      and io.stat(out) is some(output)
-      and input.is_same_file(output) {
-    fail output_is_input(out)
+fn is_standard_input(path: Path) -> Bool {
+  Stdin.stat_file() is :ok(input) and io.stat(path) is some(file) and input.is_same_file(file)
+}
+
+// After `2>> FILE`, any message would add to that file. An input that's none is standard input.
+pub fn receives_messages(input: Path?) -> Bool {
+  // A terminal may be both. A path that can't be looked at is reported when it's opened.
+  (io.stat(standard_error)?.kind == :file and match input {
+    some(path) => io.is_same_file(path, standard_error)
+    none => is_standard_input(standard_error)
+  }) catch _ {
+    false
   }
 }
 

@@ -41,6 +41,15 @@ claim before io.save_or_print(out, _) {
 
 fn paths_of(files: Files) -> List<Path> { files.map(file => file.path()) }
 
+// Standard input is none.
+fn inputs_of(command: Command) -> List<Path?> {
+  match command {
+    :build(text, _) => [text.path()]
+    :merge(files, _) | :explain(_, _, files) => files.map(file => some(file.path()))
+    :flatten(file, _) | :dump(file) => [file.path()]
+  }
+}
+
 fn run(command: Command) {
   match command {
     :build(text, output) => commands.build(text.path(), output.out.path())
@@ -54,6 +63,10 @@ fn run(command: Command) {
 
 fn main() -> u8 {
   command = cli.read<Command>("deepmerge") catch e { return cli.report(e) }
+
+  // This refusal is silent, since saying why would damage the input.
+  if inputs_of(command).any(input => commands.receives_messages(input)) { return 1 }
+
   run(command) catch e { return io.report(1, "deepmerge: {e}") }
   0
 }
