@@ -3,7 +3,7 @@ import sim
 import tasks
 import server/scenarios {
   CommandResult, main_host, check_all_or_nothing, check_concurrent, read_file, read_file_bytes,
-  run_command, write_file,
+  run_command, start_command, write_file,
 }
 
 const smoke = """
@@ -285,6 +285,20 @@ test "a full disk is reported, and leaves every file as it was" with scenarios {
     before = all_files()
     expect run_command("{command} -o shot") == refused("\"shot\": the disk is full")
     expect all_files() == before
+  })
+}
+
+test "Ctrl-C during a flatten leaves no unfinished table" with scenarios {
+  with_tool(() => {
+    before = all_files().keys()
+    running = start_command("flatten actor.deep -o shot")
+    _ = sim.pause_at_file_operation(
+      each(1..=40),
+      1m,
+      () => running.wait_for_exit(1m),
+      _ => running.signal(:int),
+    )
+    expect all_files().keys().filter(name => name != "shot") == before
   })
 }
 
