@@ -1,6 +1,7 @@
 // These tests run the real main on a simulated machine.
 import sim
 import tasks
+import unix
 import server/scenarios {
   CommandResult, main_host, check_all_or_nothing, check_concurrent, read_file, read_file_bytes,
   run_command, start_command, write_file,
@@ -288,17 +289,26 @@ test "a full disk is reported, and leaves every file as it was" with scenarios {
   })
 }
 
-test "Ctrl-C during a flatten leaves no unfinished table" with scenarios {
+test "a command that's asked to stop does so, and leaves no unfinished file" with scenarios {
+  command =
+    each("build smoke.txt", "merge smoke.deep actor.deep", "flatten actor.deep") + " -o shot"
+  signal: unix.SignalKind = each(:int, :term, :hup)
   with_tool(() => {
-    before = all_files().keys()
-    running = start_command("flatten actor.deep -o shot")
-    _ = sim.pause_at_file_operation(
-      each(1..=40),
-      1m,
-      () => running.wait_for_exit(1m),
-      _ => running.signal(:int),
-    )
-    expect all_files().keys().filter(name => name != "shot") == before
+    expect run_command(command) == CommandResult {}
+    finished = all_files()
+    for operation in 1..=60 {
+      write_file("shot", "an old output")
+      before = all_files()
+      running = start_command(command)
+      (exit_code, sent) = sim.pause_at_file_operation(
+        operation,
+        1m,
+        () => running.wait_for_exit(1m),
+        _ => running.signal(signal),
+      )
+      expect all_files() == finished or (all_files() == before and exit_code == signal.exit_code())
+      if operation == 60 { expect sent is none }  // So no operation was left out.
+    }
   })
 }
 
