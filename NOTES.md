@@ -8,9 +8,6 @@ SPEC.md is silent on these, so each was decided here.
 - **Is a sample that's in two files one sample or two?** It's two, so merging smoke with itself makes
   it thicker.
 - **Does a sample have a thickness?** No, it has one depth. Smoke is many translucent samples.
-- **Does rule 6 cover a command that's killed, or stopped by Ctrl-C?** For the output's own name, yes:
-  it holds the old file or the new one. But the unfinished copy stays beside it, hidden as
-  `.NAME.….saving~`, until that output is next saved.
 
 ## Rules that must always hold
 1. A pixel's samples run from near to far, in every file that's written or accepted.
@@ -44,3 +41,5 @@ SPEC.md is silent on these, so each was decided here.
 - A row is checked when it's read. So `explain` doesn't notice damage in other rows, and a command
   that's printing may have printed earlier rows before it stops at a damaged one.
 - A deep file is read by its offsets, so it can't come from a pipe.
+- Ctrl-C, SIGTERM or SIGHUP stops a save and removes its unfinished copy. After SIGKILL or a power cut,
+  that copy stays beside the output, hidden as `.NAME.….saving~`, until the output is next saved.

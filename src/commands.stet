@@ -1,13 +1,15 @@
 // What each command reads and writes.
 import error
 import io
+import sockets { Signals }
 import system { Stdin }
+import tasks
 import ./deep_file { Reader }
 import ./explaining { Layer }
 import ./flattening
 import ./headers { Rectangle }
 import ./merging
-import ./text_format
+import ./text_format { Image }
 
 // Reads standard input if there's no `source`.
 pub fn build(source: Path?, out: Path) {
@@ -18,10 +20,13 @@ pub fn build(source: Path?, out: Path) {
   }
 
   image = text_format.parse(read_text(source).utf8_lossy())
+  save(out, add => write_image(image, add))
+}
 
+fn write_image(image: Image, add: fn([u8]) fails io.Error) {
   ys = image.rows.map(row => row.0)
   by_y = Map.of_pairs(image.rows)
-  io.save_or_print(out, add => deep_file.write(image.header, ys, add, y => by_y[y]))
+  deep_file.write(image.header, ys, add, y => by_y[y])
 }
 
 // These calls read a file again if it's rewritten meanwhile, which an io.Reader doesn't.
@@ -38,7 +43,7 @@ pub fn merge(inputs: [Path], out: Path) {
 
   refuse_to_overwrite(inputs, out)
   readers = open_all(inputs)
-  io.save_or_print(out, add => merging.write(readers, add))
+  save(out, add => merging.write(readers, add))
 }
 
 spec fn are_readers_of(inputs: [Path], readers: [Reader]) -> Bool {
@@ -82,7 +87,7 @@ pub fn flatten(input: Path, out: Path?, skip_empty: Bool) {
   reader = deep_file.open(input)
   header = reader.header
 
-  io.save_or_print(out, add => {
+  save(out, add => {
     add(flattening.column_names(header))
     if skip_empty {
       for y in reader.ys() {
@@ -103,6 +108,30 @@ pub fn dump(path: Path) {
     add(text_format.header_text(reader.header))
     for y in reader.ys() { add(text_format.row_text(y, reader.row(y))) }
   })
+}
+
+// How long a save may take to stop, as when it's stuck on a pipe, before the signal ends it anyway.
+const grace_period = 5s
+
+// By itself, a save only notices a signal at its end. Looking at every pixel would slow it down.
+const bytes_between_checks = 65_536
+
+// Prints if there's no `out`. A signal cancels the save, so that its unfinished copy is removed.
+fn save<E>(out: Path?, fill: fn(fn([u8]) fails io.Error) fails E | io.Error) {
+  path = out else return io.with_stdout(fill)
+  (_, received) = sockets.until_signal([:int, :term, :hup], grace_period, () => {
+    var unchecked_bytes = 0
+    io.save_or_print(path, add => fill(piece => {
+      add(piece)
+      unchecked_bytes += piece.size
+      if unchecked_bytes >= bytes_between_checks {
+        unchecked_bytes = 0
+        if not tasks.yield_now() { fail io.error(path, :canceled) }
+      }
+    }))
+  })
+
+  if received is some(signal) { Signals.exit_with_signal(signal) }
 }
 
 // After `>> FILE`, printing would add to that file.

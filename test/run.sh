@@ -75,3 +75,8 @@ expect_exit 0 "$PROGRAM" build - -o was.deep < wall.txt
 cmp wall.deep was.deep
 expect_exit 0 sh -c '"$PROGRAM" dump wall.deep >> log'
 expect_text log '0 0 2 0.5 0.25'
+
+# A signal stops a save that would go on for years, while there's still time to clean up.
+printf 'rectangle 0 0 2147483647 2147483647\nchannels\n' | "$PROGRAM" build - -o vast.deep
+expect_exit 143 timeout --preserve-status 2 "$PROGRAM" flatten vast.deep -o /dev/null
+expect_text err 'it was stopped'
