@@ -14,3 +14,13 @@ for n in $(seq 500); do
   }' | "$PROGRAM" build - -o "agent$n.deep"
 done
 "$PROGRAM" merge agent*.deep -o crowd.deep
+
+# Every command then takes a file that has all 10,000 channels in each of its 1,000 rows.
+"$PROGRAM" dump crowd.deep > crowd.txt
+"$PROGRAM" build crowd.txt -o built.deep
+cmp crowd.deep built.deep
+"$PROGRAM" merge crowd.deep -o merged.deep
+cmp crowd.deep merged.deep
+"$PROGRAM" flatten crowd.deep -o /dev/null
+"$PROGRAM" explain 0 14 crowd.deep agent*.deep > explained
+grep -qF 'agent7.9 1.000000, agent70.0 0.000000' explained
