@@ -114,13 +114,30 @@ pub fn with_channels(samples: [Sample], from: [Text], to: [Text]) -> List<Sample
   claim every i, sample in samples { is_rearranged(sample, result[i], from, to) }
   claim identical(result, samples.map(sample => rearranged(sample, from, to)))
 
-  sources = to.map(name => from.find(name))
+  // In a merge of many files, most have nothing in any one row.
+  if samples.is_empty() { return [] }
+
+  positions = positions_of(from)
+  sources = to.map(name => copy positions.get(name))
   samples.map(sample => Sample {
     x: sample.x,
     depth: sample.depth,
     opacity: sample.opacity,
     color: sources.map(source => if source is some(at) { sample.color[at] } else { 0.0 }),
   })
+}
+
+fn positions_of(names: [Text]) -> Map<Text, Size> {
+  claim every name: Text { result.get(name) == names.find(name) }
+
+  var positions = Map<Text, Size>()
+  for at, name in names {
+    invariant every other: Text { positions.get(other) == names[..at].find(other) }
+
+    if not positions.has(name) { positions[name] = at }
+  }
+
+  positions
 }
 
 pub spec fn rearranged(sample: Sample, from: [Text], to: [Text]) -> Sample {
