@@ -8,6 +8,13 @@ SPEC.md is silent on these, so each was decided here.
 - **Is a sample that's in two files one sample or two?** It's two, so merging smoke with itself makes
   it thicker.
 - **Does a sample have a thickness?** No, it has one depth. Smoke is many translucent samples.
+- **Should text have to end with a mark?** It has none, so `build` can't tell that it was cut short. If
+  `dump A | build - -o A` meets a damaged row, `dump` fails but `build` saves the rows above it, and
+  the rest are lost. A required last line would stop that, but no text written so far has one.
+- **Should `-o` replace a deep file without being told to?** It does, so `merge -o *.deep` loses the
+  first of those files. A `--force` would stop that, but every script that runs again would need it.
+- **Are 32 bits enough for a depth?** That's about seven digits. A wall at 1000.00001 and smoke at
+  1000.00002 tie, so the smoke shows over the wall. More would need a new version of the format.
 
 ## Rules that must always hold
 1. A pixel's samples run from near to far, in every file that's written or accepted.

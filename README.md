@@ -90,8 +90,8 @@ Proved:
   those that a merge discards.
 - **Explaining.** Given a pixel's layers, `explain` orders them as a merge does, and judges hidden just
   those that a merge discards. The layer that it blames is opaque and strictly nearer.
-- **Saving.** Files are changed only by one call of the standard library, `io.save_or_print`. It's
-  made only after the system has said that the output isn't any input that was opened by name.
+- **Saving.** A file is saved only after the system has said that it isn't any input that was opened
+  by name. Nothing else changes a file, apart from printing that the shell sends into one.
 
 Only tested:
 - The file around the rows: the header's bytes, the checksums, writing each row and the table of
@@ -103,7 +103,10 @@ Only tested:
   those two print. Both are compared with the model, on every pixel.
 - That a kill, a power cut, a failing or full disk, or a damaged row during `build`, `merge` or
   `flatten -o` leaves the old output or the new one.
-- That an input isn't overwritten by way of a link, `< FILE` or `>> FILE`.
+- That Ctrl-C, SIGTERM or SIGHUP leaves no unfinished file.
+- That an input isn't changed by way of a link, `< FILE`, `>> FILE` or `2>> FILE`.
+- That no output mixes two versions of an input that's rewritten while it's being read.
+- That files with thousands of channels take only seconds.
 
 Checked at run time: each input's checksums, row offsets, rectangle, channel names, counts, numbers
-and order of samples.
+and order of samples, and that its size and time haven't changed since it was opened.
