@@ -164,7 +164,9 @@ pub proof fn order_of_parts_is_ignored(a: [Part], b: [Part], channels: [Text]) {
     pooled(a, channels).count_of(sample) == pooled(b, channels).count_of(sample)
   } by {
     counts_add_up(a, channels, sample)
-    counts_add_up(b, channels, sample)
+    counts_add_up(b, channels, sample)  // Both counts are such sums.
+
+    // The two sums have the same terms.
     permutation_sum(a, b, part => part.fitted_to(channels).count_of(sample))
   }
 
