@@ -1,20 +1,9 @@
 # Notes
 
 ## Open questions
-SPEC.md is silent on these, so each was decided here.
-- **How do samples at exactly the same depth combine?** They're layered in their stored order, which
-  is the less opaque first, and then by color. So smoke at the depth of a wall shows over it. Of two
-  opaque samples at one depth, both are kept and the first is seen. They aren't averaged.
-- **Is a sample that's in two files one sample or two?** It's two, so merging smoke with itself makes
-  it thicker.
-- **Does a sample have a thickness?** No, it has one depth. Smoke is many translucent samples.
 - **Should text have to end with a mark?** It has none, so `build` can't tell that it was cut short. If
   `dump A | build - -o A` meets a damaged row, `dump` fails but `build` saves the rows above it, and
   the rest are lost. A required last line would stop that, but no text written so far has one.
-- **Should `-o` replace a deep file without being told to?** It does, so `merge -o *.deep` loses the
-  first of those files. A `--force` would stop that, but every script that runs again would need it.
-- **Are 32 bits enough for a depth?** That's about seven digits. A wall at 1000.00001 and smoke at
-  1000.00002 tie, so the smoke shows over the wall. More would need a new version of the format.
 
 ## Rules that must always hold
 1. A pixel's samples run from near to far, in every file that's written or accepted.
@@ -28,6 +17,12 @@ SPEC.md is silent on these, so each was decided here.
    the command stops, or `build` reads its text again. A change is seen by the file's size and time.
 
 ## Other rules
+- Samples at exactly the same depth are layered in their stored order, and not averaged. So smoke at
+  the depth of a wall shows over it. Of two opaque samples at one depth, both are kept and the first
+  is seen.
+- A sample that's in two files counts twice, so merging smoke with itself makes it thicker.
+- A sample has one depth, of 32 bits, and no thickness. That's about seven digits, so a wall at
+  1000.00001 and smoke at 1000.00002 tie.
 - `build` keeps hidden samples. Only `merge` discards them, and it may be given a single file.
 - Numbers in text are rounded to the nearest 32-bit float, so two depths that round alike are a tie.
   NaN and infinity are refused, and -0 is read as 0.
@@ -39,7 +34,7 @@ SPEC.md is silent on these, so each was decided here.
 - A sample outside its file's rectangle is refused, and so is explaining a pixel outside the
   rectangle that the files would merge to.
 - An output that is one of the inputs is refused, even if a link, `< FILE` or `>> FILE` makes it so.
-  Any other existing output is replaced.
+  Any other existing output is replaced, with no `--force`, even the first file of `merge -o *.deep`.
 - If standard error is one of the inputs, as after `2>> FILE`, a command exits with 1 and says nothing.
   A wrong command line has no inputs, so its message is still printed there.
 - The flattened table runs from top to bottom and left to right, with six decimal places. An empty
