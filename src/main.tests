@@ -312,10 +312,14 @@ test "a command that's asked to stop does so, and leaves no unfinished file" wit
   })
 }
 
-fn damage_last_row(path: Str) {
+// Flips a bit of the last number in the row that the file's table lists at `index`.
+fn damage_row(path: Str, index: Int) {
   var contents = read_file_bytes(path) else panic("it was just built")
   table_start = Int(contents.load_le64(contents.size - 8))
-  contents[table_start - 8] ^= 1
+  next_entry = table_start + 12 * (index + 1)
+  is_last = next_entry == contents.size - 12
+  row_end = if is_last { table_start } else { Int(contents.load_le64(next_entry + 4)) }
+  contents[row_end - 8] ^= 1
   write_file(path, contents)
 }
 
@@ -327,7 +331,7 @@ test "damage in the last row stops a command, and leaves every file as it was" w
     "explain 0 1 smoke.deep actor.deep",
   )
   with_tool(() => {
-    damage_last_row("actor.deep")
+    damage_row("actor.deep", 1)
     if each(true, false) { write_file("shot", "an old output") }
     before = all_files()
     expect run_command(command)
@@ -340,11 +344,41 @@ test "a command that's printing fails at a damaged row, and prints none of it" w
   command = each("dump", "flatten")
   with_tool(() => {
     whole = run_command("{command} actor.deep").stdout
-    damage_last_row("actor.deep")
+    damage_row("actor.deep", 1)
     ended = run_command("{command} actor.deep")
     expect ended.exit_code == 1 and ended.stderr.contains("row 1 is damaged")
     expect whole.starts_with(ended.stdout)
     expect not ended.stdout.contains("0.75")
+  })
+}
+
+// ## When a dump is cut short
+
+const three_rows = "rectangle 0 0 0 2\nchannels R\n0 0 5 1 0.125\n0 1 5 1 0.25\n0 2 5 1 0.75\n"
+
+fn expect_cut_short(text: Str) {
+  before = all_files()
+  ended = run_command("build - -o a.deep", input: text)
+  expect ended.exit_code == 1 and ended.stdout == "" and ended.stderr.contains("cut short")
+  expect all_files() == before
+}
+
+test "a dump that stopped at a damaged row isn't built over its file" with scenarios {
+  with_tool(() => {
+    expect run_command("build - -o a.deep", input: three_rows) == CommandResult {}
+    damage_row("a.deep", 1)
+    dumped = run_command("dump a.deep")
+    expect dumped.exit_code == 1
+    expect_cut_short(dumped.stdout)
+    expect run_command("explain 0 2 a.deep").stdout.contains("R 0.750000")
+  })
+}
+
+test "a dump that has lost its last two bytes isn't built" with scenarios {
+  with_tool(() => {
+    expect run_command("build - -o a.deep", input: three_rows) == CommandResult {}
+    text = run_command("dump a.deep").stdout
+    expect_cut_short(text[..text.size - 2])
   })
 }
 
