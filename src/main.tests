@@ -382,6 +382,58 @@ test "a dump that has lost its last two bytes isn't built" with scenarios {
   })
 }
 
+// The text has to build to the whole file, or else be refused with no file changed.
+fn expect_whole_or_refused(text: Str, whole: List<u8>?) {
+  write_file("out", "an old output")
+  before = all_files()
+  ended = run_command("build - -o out", input: text)
+  if ended.exit_code == 0 {
+    expect read_file_bytes("out") == whole
+  } else {
+    expect ended.exit_code == 1 and all_files() == before
+  }
+}
+
+type Mishap = killed | read_fails | input_is_emptied
+
+test "a dump that's stopped at any point builds to its whole file or is refused" with scenarios {
+  mishap = each(Mishap.all)
+  with_tool(() => {
+    expect run_command("build - -o a.deep", input: three_rows) == CommandResult {}
+    whole = read_file_bytes("a.deep")
+    var operation = 1, stops = 0
+    loop {
+      write_file("in", whole else panic("it was just built"))
+      running = start_command("dump in")
+      (exit_code, some(_)) = sim.pause_at_file_operation(
+        operation,
+        1m,
+        () => running.wait_for_exit(1m),
+        _ => match mishap {
+          :killed => running.signal(:kill)
+          :read_fails => main_host().edit_disk(disk => { disk.failing_calls = [0] })
+          :input_is_emptied => rewrite_input([])
+        },
+      ) else break
+
+      expect_whole_or_refused(running.stdout(), whole)
+      if exit_code != 0 and running.stdout().contains("0.125") { stops += 1 }
+      operation += 1
+    }
+
+    expect stops > 0  // So some dumps stopped after their first row.
+  })
+}
+
+test "a dump of a file with any row damaged is refused" with scenarios {
+  index = each(0..3)
+  with_tool(() => {
+    expect run_command("build - -o a.deep", input: three_rows) == CommandResult {}
+    damage_row("a.deep", index)
+    expect_cut_short(run_command("dump a.deep").stdout)
+  })
+}
+
 // ## When another program rewrites an input
 
 // One take of a shot. The comment is so long that the text takes several reads.
@@ -555,6 +607,22 @@ test "a merge matches the model, in any order and in stages" (elements: [Element
       expect run_command("merge {inputs} -o again") == CommandResult {}
       expect read_file_bytes("again") == read_file_bytes("shot")
     }
+  })
+}
+
+// Some of the channels' names could pass for a mark, at the end of a line that's cut.
+test "a dump that's cut at any byte builds to its whole file or is refused" (element: Element)
+    with scenarios {
+  set_time_limit(120s)
+  text = element.text().replace("B", "begin").replace("G", "end").replace("R", "ending")
+  with_tool(() => {
+    expect run_command("build - -o a.deep", input: text) == CommandResult {}
+    whole = read_file_bytes("a.deep")
+    dumped = run_command("dump a.deep").stdout
+    for size in 0..dumped.size { expect_whole_or_refused(dumped[..size], whole) }
+
+    expect run_command("build - -o again.deep", input: dumped) == CommandResult {}
+    expect read_file_bytes("again.deep") == whole
   })
 }
 
