@@ -1,9 +1,7 @@
 # Notes
 
 ## Open questions
-- **Should text have to end with a mark?** It has none, so `build` can't tell that it was cut short. If
-  `dump A | build - -o A` meets a damaged row, `dump` fails but `build` saves the rows above it, and
-  the rest are lost. A required last line would stop that, but no text written so far has one.
+None.
 
 ## Rules that must always hold
 1. A pixel's samples run from near to far, in every file that's written or accepted.
@@ -15,6 +13,9 @@
 6. A command never changes its inputs, and one that fails leaves no partly written file.
 7. No output mixes two versions of an input. If a file is rewritten in place while it's being read,
    the command stops, or `build` reads its text again. A change is seen by the file's size and time.
+8. A dump that's cut short at any byte, for any cause, is either refused by `build` or still has every
+   sample of its file.
+9. A whole dump builds the same file again, byte for byte. The marks change no byte of a deep file.
 
 ## Other rules
 - Samples at exactly the same depth are layered in their stored order, and not averaged. So smoke at
@@ -24,13 +25,16 @@
 - A sample has one depth, of 32 bits, and no thickness. That's about seven digits, so a wall at
   1000.00001 and smoke at 1000.00002 tie.
 - `build` keeps hidden samples. Only `merge` discards them, and it may be given a single file.
+- Text that has `begin` and no `end` is reported as cut short, whatever else is wrong with it. A dump
+  that's cut before the end of `begin`, or is empty, is refused for having no rectangle.
 - Numbers in text are rounded to the nearest 32-bit float, so two depths that round alike are a tie.
   NaN and infinity are refused, and -0 is read as 0.
 - An opacity that's written as less than 1 is never rounded up to 1. It becomes 0.99999994.
 - A depth or a color may be negative, and a color may be above 1. A sample whose opacity is 0 is kept,
   and still adds its color, as a glow does.
 - A channel's name is an ASCII letter and then letters, digits, `_`, `.` or `-`. Case matters. It
-  can't be x, y, depth or opacity. A channel named A or Z is an ordinary color. A file may have none.
+  can't be x, y, depth or opacity. A channel named A, Z, begin or end is an ordinary color. A file
+  may have none.
 - A sample outside its file's rectangle is refused, and so is explaining a pixel outside the
   rectangle that the files would merge to.
 - An output that is one of the inputs is refused, even if a link, `< FILE` or `>> FILE` makes it so.

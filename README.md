@@ -53,9 +53,16 @@ x,y,opacity,B,G,R
 
 ## The text
 
+    begin                              # optional
     rectangle LEFT TOP RIGHT BOTTOM    # all four edges are included
     channels NAME...
     X Y DEPTH OPACITY COLOR...         # a line for each sample, in any order
+    end                                # if there's a begin, and only then
+
+The marks `begin` and `end` show that the text is whole. `dump` prints both, and `end` only once it
+has printed every row. `build` refuses text that has `begin` and no `end` as cut short, and leaves its
+output as it was. **A cut in text with neither mark can't be seen,** so whatever is left of it may be
+built. Blank lines and comments may go anywhere, but nothing else may follow `end`.
 
 A smaller depth is nearer. Opacity runs from 0 to 1. There's a color value for each channel, already
 multiplied by the opacity. Coordinates are 32-bit integers, and the other numbers are 32-bit floats.
@@ -99,6 +106,8 @@ Only tested:
   files merge to the same bytes in any order or in stages. Merges of files with any shapes and
   channels are compared with a plain model.
 - Reading and printing text, and so that `build` stores just the samples in its text.
+- That a whole dump builds the same file again, and that one that's cut at any byte, or stopped by a
+  kill, a failed read or a damaged row, is refused unless it still has every sample.
 - Splitting a row into pixels for `flatten`, gathering a pixel's layers for `explain`, and all that
   those two print. Both are compared with the model, on every pixel.
 - That a kill, a power cut, a failing or full disk, or a damaged row during `build`, `merge` or

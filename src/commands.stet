@@ -107,6 +107,7 @@ pub fn dump(path: Path) {
   io.with_stdout(add => {
     add(text_format.header_text(reader.header))
     for y in reader.ys() { add(text_format.row_text(y, reader.row(y))) }
+    add(text_format.end_text)
   })
 }
 

@@ -45,12 +45,14 @@ fn refused(message: Str) -> CommandResult {
 test "a built file has every sample, even a hidden one" with scenarios {
   with_tool(() => {
     expect run_command("dump actor.deep") == printed("""
+      begin
       rectangle 0 0 0 1
       channels B R
       # x y depth opacity B R
       0 0 5 1 1 0.5
       0 1 5 1 0 0.75
       0 1 6 0.5 0.5 0
+      end
       """)
   })
 }
@@ -60,6 +62,55 @@ test "a dump builds the same file again" with scenarios {
     text = run_command("dump smoke.deep").stdout
     expect run_command("build - -o again.deep", input: text) == CommandResult {}
     expect read_file_bytes("again.deep") == read_file_bytes("smoke.deep")
+  })
+}
+
+test "text with marks builds to the same bytes as text without" with scenarios {
+  with_tool(() => {
+    write_file(
+      "a.txt",
+      """
+        # take 3
+
+        begin  # marked
+        rectangle 0 0 0 2
+        channels R
+        0 2 5 1 0.75
+        0 0 5 1 0.125
+        0 1 5 1 0.25
+        end
+
+        # done
+        """,
+    )
+    expect run_command("build a.txt -o a.deep") == CommandResult {}
+    expect run_command("build - -o plain.deep", input: three_rows) == CommandResult {}
+    expect read_file_bytes("a.deep") == read_file_bytes("plain.deep")
+
+    start = "begin\nrectangle 0 0 0 2\nchannels R\n# x y depth opacity R\n0 0 5 1 0.125\n"
+    expect_cut_short(start + "0 1 5 1 0.25\n0 2 5 1 0.7")
+    expect_cut_short(start + "# end\n")
+    expect run_command("dump a.deep") == printed(start + "0 1 5 1 0.25\n0 2 5 1 0.75\nend")
+  })
+}
+
+test "a channel may be named begin or end" with scenarios {
+  with_tool(() => {
+    text = "rectangle 0 0 1 1\nchannels end begin"
+    expect run_command("build - -o b.deep", input: text) == CommandResult {}
+    expect run_command("dump b.deep")
+      == printed("begin\nrectangle 0 0 1 1\nchannels begin end\n# x y depth opacity begin end\nend")
+  })
+}
+
+test "a sample after `end` is refused, and so is an `end` with no `begin`" with scenarios {
+  with_tool(() => {
+    text = "rectangle 0 0 0 1\nchannels R\n0 0 5 1 0.5\nend\n"
+    expect run_command("build - -o c.deep", input: "begin\n{text}0 1 5 1 0.5\n")
+      == refused("line 6: only comments may come after `end`")
+    expect run_command("build - -o c.deep", input: text)
+      == refused("line 4: this `end` has no `begin` before the rectangle")
+    expect read_file_bytes("c.deep") is none
   })
 }
 
@@ -100,6 +151,7 @@ test "a character stands in the smoke" with scenarios {
   with_tool(() => {
     expect run_command("merge smoke.deep actor.deep -o shot.deep") == CommandResult {}
     expect run_command("dump shot.deep") == printed("""
+      begin
       rectangle 0 0 1 1
       channels B G R
       # x y depth opacity B G R
@@ -107,6 +159,7 @@ test "a character stands in the smoke" with scenarios {
       0 0 5 1 1 0 0.5
       1 0 5 0.25 0 0.125 0.125
       0 1 5 1 0 0 0.75
+      end
       """)
   })
 }
@@ -122,11 +175,13 @@ test "rectangles at the far corners merge into a small file" with scenarios {
     expect read_file_bytes("far")?.size == 112
     expect run_command("flatten far --skip-empty").stdout.lines().size == 3
     expect run_command("dump far") == printed("""
+      begin
       rectangle -2147483648 -2147483648 2147483647 2147483647
       channels
       # x y depth opacity
       -2147483648 -2147483648 1 1
       2147483647 2147483647 1 1
+      end
       """)
   })
 }
@@ -206,6 +261,7 @@ test "ties between two files are explained and merged alike, in both orders" wit
 
     expect run_command("merge {files} -o tied") == CommandResult {}
     expect run_command("dump tied") == printed("""
+      begin
       rectangle 0 0 1 1
       channels B R
       # x y depth opacity B R
@@ -215,6 +271,7 @@ test "ties between two files are explained and merged alike, in both orders" wit
       0 0 2 0.5 0 0
       0 0 3 1 0 0.5
       0 0 3 1 0.25 0
+      end
       """)
   })
 }
@@ -580,9 +637,11 @@ fn merged_text(elements: [Element]) -> Text {
   all = elements.flat_map(element => element.lines())
   kept = all.filter(line => not is_discarded(line, all))
 
-  edges_of(elements).line()
+  "begin\n"
+    + edges_of(elements).line()
     + "channels{names_text(channels)}\n# x y depth opacity{names_text(channels)}\n"
     + kept.sorted_by(line => (line.1, line)).map(line => line_text(line, channels)).join("")
+    + "end\n"
 }
 
 // Runs a test's commands on a machine where the elements have been built as a, b and c.

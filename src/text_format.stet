@@ -1,10 +1,13 @@
 // An image as text:
 //
+//     begin
 //     rectangle LEFT TOP RIGHT BOTTOM
 //     channels NAME...
 //     X Y DEPTH OPACITY COLOR...
+//     end
 //
-// There's a line for each sample, in any order. A # starts a comment.
+// There's a line for each sample, in any order. A # starts a comment. The marks `begin` and `end`
+// show that the text is whole. It may have both or neither.
 import ./headers { Header, Rectangle }
 import ./numbers { Number }
 import ./rows { Row, Sample }
@@ -15,6 +18,10 @@ pub type Image { pub readonly header: Header, pub readonly rows: List<(i32, Row)
   claim every (y, row) in @rows { @header.fits_row(y, row) }
 
 pub type Problem =
+  | cut_short
+  | after_end
+  | stray_begin
+  | stray_end
   | no_rectangle
   | inside_out
   | no_channels
@@ -34,6 +41,10 @@ pub Mistake is Shown {
 
 fn message(problem: Problem) -> LogLine {
   match problem {
+    :cut_short => "the text was cut short: it has `begin`, but no `end`"
+    :after_end => "only comments may come after `end`"
+    :stray_begin => "`begin` can only come once, before the rectangle"
+    :stray_end => "this `end` has no `begin` before the rectangle"
     :no_rectangle => "expected `rectangle LEFT TOP RIGHT BOTTOM`"
     :inside_out => "a rectangle needs LEFT <= RIGHT and TOP <= BOTTOM"
     :no_channels => "expected `channels NAME...`"
@@ -58,7 +69,7 @@ type Lines { all: List<Str>, number: Size = 0 }
 // Returns the words of the next line that has any.
 fn Lines.next_words(edit self) -> List<Text>? {
   while @number < @all.size {
-    (content, _) = @all[@number].cut('#')
+    content = without_comment(@all[@number])
     @number += 1
     if not content.is_blank() { return content.words().map(word => copy word) }
   }
@@ -67,7 +78,31 @@ fn Lines.next_words(edit self) -> List<Text>? {
   none
 }
 
+fn without_comment(line: Str) -> Str { line.cut('#').0 }
+
+// Leaves just the lines between the marks, if there are any. The marks are checked before those
+// lines, so that a line that's cut in two is reported as a cut.
+fn Lines.strip_marks(edit self) {
+  if @next_words() is not some(["begin"]) {
+    @number = 0
+    return
+  }
+
+  start = @number
+  end = @all.find_where(line => without_comment(line).words().first() == "end") else {
+    @number = @all.size + 1
+    fail Problem.cut_short
+  }
+
+  @number = end
+  if @next_words() is not some(["end"]) or @next_words() is not none { fail Problem.after_end }
+
+  @all.truncate(end)
+  @number = start
+}
+
 fn parse_lines(edit lines: Lines) -> Image {
+  lines.strip_marks()
   rectangle = parse_rectangle(lines.next_words() else fail Problem.no_rectangle)
   listed = parse_channels(lines.next_words() else fail Problem.no_channels)
 
@@ -109,6 +144,9 @@ fn parse_channels(words: [Text]) -> List<Text> {
 }
 
 fn parse_sample(words: [Text], channel_count: Size) -> (i32, Sample) {
+  if words is ["begin"] { fail Problem.stray_begin }
+  if words is ["end"] { fail Problem.stray_end }
+
   expected = 4 + channel_count
   if words.size != expected { fail Problem.wrong_count(expected, words.size) }
 
@@ -130,8 +168,11 @@ fn number(word: Str) -> Number { numbers.parse(word) else fail Problem.bad_numbe
 pub fn header_text(header: Header) -> Text {
   Rectangle { left, top, right, bottom } = header.rectangle
   names = header.channels.map(name => " {name}").join("")
-  "rectangle {left} {top} {right} {bottom}\nchannels{names}\n# x y depth opacity{names}\n"
+  "begin\nrectangle {left} {top} {right} {bottom}\nchannels{names}\n# x y depth opacity{names}\n"
 }
+
+// This vouches for the lines before it, so it's only printed once every row has been.
+pub const end_text = "end\n"
 
 // Returns a line for each sample. The numbers read back exactly.
 pub fn row_text(y: i32, row: Row) -> Text {

@@ -2,7 +2,7 @@ import ./numbers { Opacity }
 
 fn reprinted(text: Str) -> Text {
   image = parse(text)
-  header_text(image.header) + image.rows.map(((y, row)) => row_text(y, row)).join("")
+  header_text(image.header) + image.rows.map(((y, row)) => row_text(y, row)).join("") + end_text
 }
 
 fn complaint(text: Str) -> Text {
@@ -21,19 +21,21 @@ test "channels, rows and samples are put in order, and hidden samples are kept" 
     -1 0 4 0 0 -0
     """)
     == """
+      begin
       rectangle -1 0 1 5
       channels B R
       # x y depth opacity B R
       -1 0 4 0 0 0
       1 5 2 1 -3 0.1
       1 5 9 0.5 0 0.25
+      end
 
       """
 }
 
 test "a file from Windows, with tabs and no color channels" {
   expect reprinted("\u{feff}rectangle 0 0 0 0\r\nchannels\r\n0\t0\t1\t1\r\n")
-    == "rectangle 0 0 0 0\nchannels\n# x y depth opacity\n0 0 1 1\n"
+    == "begin\nrectangle 0 0 0 0\nchannels\n# x y depth opacity\n0 0 1 1\nend\n"
 }
 
 test "any sample reads back exactly" (
@@ -45,7 +47,55 @@ test "any sample reads back exactly" (
 ) {
   header = Header(Rectangle { left: x, top: y, right: x, bottom: y }, ["R"])
   row = Row([Sample { x, depth, opacity, color: [red] }])
-  expect parse(header_text(header) + row_text(y, row)) == Image { header, rows: [(y, row)] }
+  expect parse(header_text(header) + row_text(y, row) + end_text)
+    == Image { header, rows: [(y, row)] }
+}
+
+const unmarked = "rectangle 0 0 0 1\nchannels R\n0 0 5 1 0.5\n"
+
+test "the marks change nothing, whatever blank lines and comments are around them" {
+  begin = each("begin\n", "\u{feff}begin\r\n", "# end\n\n\t begin# take 3\n\n")
+  end = each("end", "end\n", "end\r\n", "\n# begin\n end# of take 3\n\n# end")
+  expect parse(begin + unmarked + end) == parse(unmarked)
+}
+
+test "text that has `begin` and no `end` was cut short, wherever that was" {
+  text = "begin\n{unmarked}# end\nend"
+  for size in "begin".size..text.size {
+    expect parse(text[..size]) fails Mistake { problem: :cut_short, .. }
+  }
+
+  expect complaint("begin\n{unmarked}")
+    == "line 5: the text was cut short: it has `begin`, but no `end`"
+}
+
+test "words after `end` are refused" {
+  words = each("0 1 5 1 0.5", "end", "begin", "thanks")
+  expect complaint("begin\n{unmarked}end\n\n# more\n{words}\n")
+    == "line 8: only comments may come after `end`"
+  expect complaint("begin\n{unmarked}end {words}\n") == "line 5: only comments may come after `end`"
+}
+
+test "a mark that's out of place is refused" {
+  expect complaint("{unmarked}end\n") == "line 4: this `end` has no `begin` before the rectangle"
+  expect complaint("{unmarked}begin\nend\n")
+    == "line 4: `begin` can only come once, before the rectangle"
+  expect complaint("begin\n{unmarked}begin\n{unmarked}end\n")
+    == "line 5: `begin` can only come once, before the rectangle"
+  expect parse(each("end\n{unmarked}", "begin now\n{unmarked}end")) fails Mistake {
+    line_number: 1,
+    problem: :no_rectangle,
+  }
+
+  expect parse(each("begin\nbegin\n{unmarked}end", "begin\nend\n# done")) fails Mistake {
+    line_number: 2,
+    problem: :no_rectangle,
+  }
+
+  expect parse("rectangle 0 0 0 0\n{each("begin", "end")}\nchannels\nend") fails Mistake {
+    line_number: 2,
+    problem: :no_channels,
+  }
 }
 
 test "mistakes in the header" {

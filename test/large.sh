@@ -30,16 +30,20 @@ expect_equal lines $(($(wc -l < shot.csv))) $((2 * half + 1))
 expect_equal wall "$(grep -c ',1.000000,0.500000,0.500000,0.250000$' shot.csv)" $half
 expect_equal smoke "$(grep -c ',0.750000,0.000000,0.750000,0.375000$' shot.csv)" $half
 
+"$PROGRAM" dump shot.deep | "$PROGRAM" build - -o swapped.deep
+cmp shot.deep swapped.deep
+
 # Damage in the last row is found after nearly all of the output has been written. None of it stays.
 size=$(wc -c < shot.deep)
 printf 'x' | dd of=shot.deep bs=1 seek=$((size - 8 - 4 - 1080 * 12 - 8)) conv=notrunc 2> /dev/null
-before=$(cksum shot.csv swapped.deep; ls -A)
+before=$(cksum shot.csv shot.deep swapped.deep; ls -A)
 for command in 'flatten shot.deep -o shot.csv' 'merge shot.deep -o swapped.deep'; do
   expect_equal "$command" "$("$PROGRAM" $command 2>&1 || echo "exit $?")" \
     'deepmerge: "shot.deep": row 1079 is damaged: its checksum is wrong
 exit 1'
 done
-expect_equal files "$(cksum shot.csv swapped.deep; ls -A)" "$before"
+"$PROGRAM" dump shot.deep 2> /dev/null | "$PROGRAM" build - -o shot.deep 2>&1 | grep -qF 'cut short'
+expect_equal files "$(cksum shot.csv shot.deep swapped.deep; ls -A)" "$before"
 
 # Each file has one opaque sample in the same pixel, and a channel of its own.
 for n in $(seq 300); do
