@@ -1,5 +1,7 @@
 // These tests run the real main on a simulated machine.
+import file_details
 import sim
+import system
 import tasks
 import unix
 import server/scenarios {
@@ -507,9 +509,14 @@ fn input_for(command: Str, text: Str) -> List<u8> {
 }
 
 // Writes over the file in place, as `cp` does.
-fn rewrite_input(contents: [u8]) {
+fn rewrite_input(contents: [u8], keeps_time: Bool = false) {
   _ = tasks.sleep(1s)
   main_host().edit_disk(disk => disk.write_file("in", contents))
+  if keeps_time {
+    time = system.FileTime.of(Moment.epoch())
+    main_host()
+      .run_function(() => file_details.set_times("in", time, time) catch e { panic("{e}") })
+  }
 }
 
 // Returns how the command ended, and what its output file then holds.
@@ -528,14 +535,17 @@ test "a command uses one take of a rewritten input, or says that it changed" wit
     "dump in",
     "explain 0 1 in in",
   )
-  with_tool(() => {
-    first = input_for(command, take_text(red: 1, bottom: 1))
 
-    // If the retake is the same size, each of its rows is where the first take had it.
-    retake = input_for(command, take_text(red: 2, bottom: each(1, 2)))
-    rewrite_input(retake)
+  // A disk with a coarse clock may keep the time, and then only the size shows the change.
+  (first_bottom, retake_bottom, keeps_time) =
+    each((1, 1, false), (1, 2, false), (1, 2, true), (2, 1, true))
+  with_tool(() => {
+    // Each row that both takes have is in the same place in both.
+    first = input_for(command, take_text(red: 1, bottom: first_bottom))
+    retake = input_for(command, take_text(red: 2, bottom: retake_bottom))
+    rewrite_input(retake, keeps_time)
     of_retake = outcome_of(command)
-    rewrite_input(first)
+    rewrite_input(first, keeps_time)
     of_first = outcome_of(command)
 
     var operation = 1
@@ -543,7 +553,7 @@ test "a command uses one take of a rewritten input, or says that it changed" wit
       operation,
       1m,
       () => outcome_of(command),
-      _ => rewrite_input(retake),
+      _ => rewrite_input(retake, keeps_time),
     ) is (outcome, some(_)) {
       if outcome != of_first and outcome != of_retake {
         (ended, saved) = outcome
@@ -552,7 +562,7 @@ test "a command uses one take of a rewritten input, or says that it changed" wit
         expect saved == copy "an old output".bytes
       }
 
-      rewrite_input(first)
+      rewrite_input(first, keeps_time)
       operation += 1
     }
 
