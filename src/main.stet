@@ -39,6 +39,9 @@ claim before io.save_or_print(out, _) {
   }
 }
 
+// A stream can't be read again if it changes, so after `< FILE` the text is read as a file.
+claim before io.read_stdin(_) { io.open_stdin returned none }
+
 fn paths_of(files: Files) -> List<Path> { files.map(file => file.path()) }
 
 // Standard input is none.

@@ -30,3 +30,48 @@ touch -r in.deep retake.deep
 expect_equal 'samples of the retake' "$(reds < rest | grep -c 2)" 0
 expect_equal dump "$(cat err)" 'deepmerge: "in.deep": it has changed since it was read
 exit 1'
+
+[ -r /proc/self/io ] || { echo "there's no /proc/PID/io, to see a read under way" > "$SKIP_FILE"; exit 0; }
+comment_end=100000000
+
+# Writes over in.txt a sample of red $1, a very long comment, and $2 more such samples. The comment
+# is a hole in the file, so it takes no time to write.
+write_take() {
+  printf 'rectangle 0 0 0 9\nchannels R\n0 0 5 1 %s\n#' "$1" 1<> in.txt
+  { echo; for y in $(seq "$2"); do echo "0 $y 5 1 $1"; done; } \
+    | dd of=in.txt bs=1 seek=$comment_end 2> /dev/null
+}
+
+# Sets bytes_read to how much the process $1 has read, or fails if it has ended.
+check_progress() {
+  read -r _ _ state _ < "/proc/$1/stat" && [ "$state" != Z ] && read -r _ bytes_read < "/proc/$1/io"
+} 2> /dev/null
+
+# Runs the shell line $1 on a take of red 1. While that's partway through the comment, the text
+# becomes a take of red 2, with $2 samples after the comment. Prints how it ended, and the reds saved.
+build_during_rewrite() {
+  for _ in $(seq 50); do
+    rm -f out.deep
+    write_take 1 2
+    sh -c "$1" 2> err &
+    pid=$!
+    while check_progress $pid && [ "$bytes_read" -lt 1000000 ]; do :; done
+    kill -STOP $pid 2> /dev/null || true
+    write_take 2 "$2"
+    check_progress $pid || bytes_read=$comment_end
+    kill -CONT $pid 2> /dev/null || true
+    code=0
+    wait $pid || code=$?
+
+    # On a busy machine the read may have finished first, which shows nothing.
+    if [ "$bytes_read" -lt $((comment_end / 2)) ]; then
+      echo "exit $code:" $(cat err) $([ ! -e out.deep ] || "$PROGRAM" dump out.deep | reds)
+      return
+    fi
+  done
+
+  echo "it was never caught reading: $(cat err)"
+}
+
+line='exec "$PROGRAM" build - -o out.deep < in.txt'
+expect_equal "$line" "$(build_during_rewrite "$line" 2)" 'exit 0: 2 2 2'
