@@ -73,5 +73,9 @@ build_during_rewrite() {
   echo "it was never caught reading: $(cat err)"
 }
 
-line='exec "$PROGRAM" build - -o out.deep < in.txt'
-expect_equal "$line" "$(build_during_rewrite "$line" 2)" 'exit 0: 2 2 2'
+for text in '- < in.txt' in.txt '/dev/stdin < in.txt'; do
+  line="exec \"\$PROGRAM\" build $text -o out.deep"
+  expect_equal "$text, same size" "$(build_during_rewrite "$line" 2)" 'exit 0: 2 2 2'
+  expect_equal "$text, shorter" "$(build_during_rewrite "$line" 1)" 'exit 0: 2 2'
+  expect_equal "$text, longer" "$(build_during_rewrite "$line" 3)" 'exit 0: 2 2 2 2'
+done
