@@ -29,9 +29,10 @@ fn write_image(image: Image, add: fn([u8]) fails io.Error) {
   deep_file.write(image.header, ys, add, y => by_y[y])
 }
 
-// These calls read a file again if it's rewritten meanwhile, which an io.Reader doesn't.
+// `read_all` reads a file again if it's rewritten meanwhile. An io.Reader doesn't, and nor does
+// `io.read` if the file has grown.
 fn read_text(source: Path?) -> List<u8> {
-  if source is some(path) { return io.read(path) }
+  if source is some(path) { return io.open(path).read_all() }
   if io.open_stdin() is some(file) { file.read_all() } else { io.read_stdin() }
 }
 

@@ -35,7 +35,7 @@ claim never uses files except [files.read, io.save_or_print]
 claim before io.save_or_print(out, _) {
   if out is some(output) {
     (every deep_file.open(input) returned _ { io.is_same_file(input, output) returned false })
-      and every io.read(input, _) returned _ { io.is_same_file(input, output) returned false }
+      and every io.open(input) returned _ { io.is_same_file(input, output) returned false }
   }
 }
 
