@@ -79,3 +79,7 @@ for text in '- < in.txt' in.txt '/dev/stdin < in.txt'; do
   expect_equal "$text, shorter" "$(build_during_rewrite "$line" 1)" 'exit 0: 2 2'
   expect_equal "$text, longer" "$(build_during_rewrite "$line" 3)" 'exit 0: 2 2 2 2'
 done
+
+# A file that's open for writing too can't be read again, so the build has to stop.
+expect_equal '<> in.txt' "$(build_during_rewrite 'exec "$PROGRAM" build - -o out.deep <> in.txt' 2)" \
+  'exit 1: deepmerge: "/dev/stdin": it has changed since it was read'
