@@ -37,7 +37,7 @@ comment_end=100000000
 # Writes over in.txt a sample of red $1, a very long comment, and $2 more such samples. The comment
 # is a hole in the file, so it takes no time to write.
 write_take() {
-  printf 'rectangle 0 0 0 9\nchannels R\n0 0 5 1 %s\n#' "$1" 1<> in.txt
+  printf '# A title\nrectangle 0 0 0 9\nchannels R\n0 0 5 1 %s\n#' "$1" 1<> in.txt
   { echo; for y in $(seq "$2"); do echo "0 $y 5 1 $1"; done; } \
     | dd of=in.txt bs=1 seek=$comment_end 2> /dev/null
 }
@@ -80,6 +80,11 @@ for text in '- < in.txt' in.txt '/dev/stdin < in.txt'; do
   expect_equal "$text, longer" "$(build_during_rewrite "$line" 3)" 'exit 0: 2 2 2 2'
 done
 
-# A file that's open for writing too can't be read again, so the build has to stop.
-expect_equal '<> in.txt' "$(build_during_rewrite 'exec "$PROGRAM" build - -o out.deep <> in.txt' 2)" \
-  'exit 1: deepmerge: "/dev/stdin": it has changed since it was read'
+# Standard input can't be read again if it's open for writing too, or partly read, so the build stops.
+build='exec "$PROGRAM" build - -o out.deep'
+for line in "$build <> in.txt" "exec < in.txt; read -r title; $build"; do
+  for samples in 2 1 3; do
+    expect_equal "$line, $samples" "$(build_during_rewrite "$line" $samples)" \
+      'exit 1: deepmerge: "/dev/stdin": it has changed since it was read'
+  done
+done

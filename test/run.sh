@@ -58,6 +58,19 @@ done
 cmp wall.txt was.txt
 cmp wall.deep was.deep
 
+# Standard input is an input too if it's open for writing as well, or has been partly read.
+{ echo '# A title'; cat wall.txt; } > titled.txt
+for opening in 'exec <> in' 'exec < in; read -r title'; do
+  cp titled.txt in
+  expect_exit 1 sh -c "$opening; \"\$PROGRAM\" build - -o in"
+  expect_text err "the output can't be one of the inputs"
+  expect_exit 1 sh -c "$opening; \"\$PROGRAM\" build - -o missing/new 2>> in"
+  cmp titled.txt in
+
+  expect_exit 0 sh -c "$opening; rm in; \"\$PROGRAM\" build - -o titled.deep"
+  cmp wall.deep titled.deep
+done
+
 # No stream carries anything into an input, whether the command would succeed or has a complaint.
 for command in 'build in -o new' 'build - -o new < in' 'merge in -o new' 'merge missing in -o new' \
     'explain 0 0 in' 'explain 9 9 wall.deep in' 'flatten in' 'flatten in -o new' 'dump in'; do
