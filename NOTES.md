@@ -46,6 +46,8 @@ None.
 - `explain` lists identical samples from different files in the order of the files' names.
 - A row is checked when it's read. So `explain` doesn't notice damage in other rows, and a command
   that's printing may have printed earlier rows before it stops at a damaged one.
+- If standard input is a file that's open for writing too, or has been partly read, it's an input like
+  any other. But `build` can't read it again, so it stops if the file changes.
 - A deep file is read by its offsets, so it can't come from a pipe.
 - Ctrl-C, SIGTERM or SIGHUP stops a save and removes its unfinished copy. After SIGKILL or a power cut,
   that copy stays beside the output, hidden as `.NAME.….saving~`, until the output is next saved.

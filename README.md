@@ -113,8 +113,9 @@ Only tested:
 - That a kill, a power cut, a failing or full disk, or a damaged row during `build`, `merge` or
   `flatten -o` leaves the old output or the new one.
 - That Ctrl-C, SIGTERM or SIGHUP leaves no unfinished file.
-- That an input isn't changed by way of a link, `< FILE`, `>> FILE` or `2>> FILE`.
-- That no output mixes two versions of an input that's rewritten while it's being read.
+- That an input isn't changed by way of a link, `< FILE`, `<> FILE`, `>> FILE` or `2>> FILE`.
+- That no output mixes two versions of an input that's rewritten while it's being read, whether it's
+  given by name or as standard input. A rewrite that keeps both its size and its time can't be seen.
 - That files with thousands of channels take only seconds.
 
 Checked at run time: each input's checksums, row offsets, rectangle, channel names, counts, numbers

@@ -33,7 +33,15 @@ fn write_image(image: Image, add: fn([u8]) fails io.Error) {
 // `io.read` if the file has grown.
 fn read_text(source: Path?) -> List<u8> {
   if source is some(path) { return io.open(path).read_all() }
-  if io.open_stdin() is some(file) { file.read_all() } else { io.read_stdin() }
+  if io.open_stdin() is some(file) { file.read_all() } else { read_stream() }
+}
+
+// Standard input may still be a file, if it's open for writing too or has been partly read.
+fn read_stream() -> List<u8> {
+  before = standard_input_file()
+  text = io.read_stdin()
+  if standard_input_file() != before { fail io.error(standard_input, :changed) }
+  text
 }
 
 // Holds only one row of samples in memory at a time.
@@ -140,6 +148,8 @@ fn save<E>(out: Path?, fill: fn(fn([u8]) fails io.Error) fails E | io.Error) {
 const standard_output: Path = "/dev/stdout"
 const standard_error: Path = "/dev/stderr"
 
+const standard_input: Path = "/dev/stdin"
+
 fn refuse_to_overwrite(inputs: [Path], out: Path) {
   claim if succeeds {
     every input in inputs { io.is_same_file(input, out) returned false }
@@ -150,9 +160,16 @@ fn refuse_to_overwrite(inputs: [Path], out: Path) {
   }
 }
 
-// After `< FILE`, standard input is that file.
+// After `< FILE`, standard input is that file. `stat_file` only knows of one that can be read
+// again.
+fn standard_input_file() -> io.Stat? {
+  if Stdin.stat_file() is :ok(file) { return file }
+  input = try io.stat(standard_input)
+  if input.kind == :file { input } else { none }
+}
+
 fn is_standard_input(path: Path) -> Bool {
-  Stdin.stat_file() is :ok(input) and io.stat(path) is some(file) and input.is_same_file(file)
+  standard_input_file() is some(input) and io.stat(path) is some(file) and input.is_same_file(file)
 }
 
 // After `2>> FILE`, any message would add to that file. An input that's none is standard input.
