@@ -1,7 +1,9 @@
 # Notes
 
 ## Open questions
-None.
+- **Should a file that stores an empty row be refused?** `build` never writes one, but another program
+  could. It's accepted, and its dump builds to the same samples without that row, so rule 9 doesn't
+  hold of its bytes. Refusing it would shut out files that open today.
 
 ## Rules that must always hold
 1. A pixel's samples run from near to far, in every file that's written or accepted.
