@@ -1,15 +1,15 @@
 # Notes
 
 ## Open questions
-- **Should a file that stores an empty row be refused?** `build` never writes one, but another program
-  could. It's accepted, and its dump builds to the same samples without that row, so rule 9 doesn't
-  hold of its bytes. Refusing it would shut out files that open today.
+None.
 
 ## Rules that must always hold
-1. A pixel's samples run from near to far, in every file that's written or accepted.
-2. The same files merge to the same bytes, whatever order they're given in.
-3. A merge discards a sample only when a fully opaque one in the same pixel is strictly nearer, and
-   then it always does. Every other sample keeps its place, depth, opacity and named colors.
+1. A pixel's samples run from near to far, in every file that's written or accepted. They go by front,
+   then back, then opacity, then color. No back is nearer than its front.
+2. The same files merge to the same bytes, whatever order they're given in, at once or in stages.
+3. A merge discards a sample only when a fully opaque one in the same pixel has a strictly nearer
+   front, and then it always does. Every other sample is kept whole, with its place, front, back,
+   opacity and named colors. None is split, trimmed or blended.
 4. Each row's counts match its stored samples exactly. A row where they don't is refused.
 5. Discarding hidden samples never changes the flattened picture.
 6. A command never changes its inputs, and one that fails leaves no partly written file.
@@ -17,15 +17,28 @@
    the command stops, or `build` reads its text again. A change is seen by the file's size and time.
 8. A dump that's cut short at any byte, for any cause, is either refused by `build` or still has every
    sample of its file.
-9. A whole dump builds the same file again, byte for byte. The marks change no byte of a deep file.
+9. A whole dump of a file that this program wrote builds it again, byte for byte. The marks change no
+   byte of a deep file.
+10. Thickness never changes a pixel's flattened opacity, beyond rounding.
+11. An image with no thick sample, however it was made, has the bytes, answers and speed that it had
+    before samples could be thick.
+12. A version of the program from before thickness refuses thick samples, and never misreads them.
+13. Each flattened color is the sum of showing × color over the layers that `explain` lists, and its
+    last line agrees with `flatten`.
 
 ## Other rules
-- Samples at exactly the same depth are layered in their stored order, and not averaged. So smoke at
-  the depth of a wall shows over it. Of two opaque samples at one depth, both are kept and the first
-  is seen.
-- A sample that's in two files counts twice, so merging smoke with itself makes it thicker.
-- A sample has one depth, of 32 bits, and no thickness. That's about seven digits, so a wall at
-  1000.00001 and smoke at 1000.00002 tie.
+- Points at exactly the same depth are layered in their stored order, and not averaged. So a point of
+  smoke at the depth of a wall shows over it, but thick smoke that starts there doesn't. Of two opaque
+  samples with one front, both are kept and the first is seen.
+- For colors from -1 to 1, flattened values are right to within 0.000001, whatever the opacities and
+  ranges. A pixel with 5,000 overlapping samples takes only seconds to flatten or explain.
+- A layer that's listed before the first opaque one, and whose back is beyond that one's front, is
+  explained as "cut off", even if it starts level with it and so doesn't show at all.
+- A sample that's in two files counts twice, so merging smoke with itself makes it denser.
+- A front or a back has 32 bits. That's about seven digits, so a wall at 1000.00001 and smoke at
+  1000.00002 tie, and `1000.00002:1000.00001` is a point.
+- A file from elsewhere that stores an empty row is accepted. Its dump builds the same samples,
+  without that row.
 - `build` keeps hidden samples. Only `merge` discards them, and it may be given a single file.
 - Text that has `begin` and no `end` is reported as cut short, whatever else is wrong with it. A dump
   that's cut before the end of `begin`, or is empty, is refused for having no rectangle.
