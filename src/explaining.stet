@@ -43,7 +43,7 @@ fn judge(edit layers: List<Layer>) -> List<Fate> {
   }
 
   prove every later in 0..layers.size {
-    every earlier in 0..later { layers[earlier].sample.depth <= layers[later].sample.depth }
+    every earlier in 0..later { layers[earlier].sample.front <= layers[later].sample.front }
   }
 
   wall = layers.find_where(layer => layer.sample.is_opaque()) else layers.size
@@ -70,7 +70,7 @@ pub fn explain(x: i32, y: i32, channels: [Text], take layers: List<Layer>) -> Te
   var lines: List<List<Text>> = [titles + channels + ["showing"]]
   var composite = Composite(channels.size)
   for at, layer in layers {
-    Sample { depth, opacity, color, .. } = layer.sample
+    Sample { front: depth, opacity, color, .. } = layer.sample
     var line: List<Text> = ["{at + 1}", layer.file, "{depth}", "{opacity}"]
     line += color.map(value => "{value}")
     line.push(six_places(composite.showing))

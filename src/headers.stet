@@ -121,7 +121,7 @@ pub fn with_channels(samples: [Sample], from: [Text], to: [Text]) -> List<Sample
   sources = to.map(name => copy positions.get(name))
   samples.map(sample => Sample {
     x: sample.x,
-    depth: sample.depth,
+    front: sample.front,
     opacity: sample.opacity,
     color: sources.map(source => if source is some(at) { sample.color[at] } else { 0.0 }),
   })
@@ -150,7 +150,7 @@ spec fn value_in(sample: Sample, channels: [Text], name: Text) -> Number {
 
 spec fn is_rearranged(was: Sample, now: Sample, from: [Text], to: [Text]) -> Bool {
   now.x == was.x
-    and now.depth == was.depth
+    and now.front == was.front
     and now.opacity == was.opacity
     and now.color.size == to.size
     and every i, name in to {

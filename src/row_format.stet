@@ -62,7 +62,7 @@ spec fn sample_bytes(sample: Sample) -> List<u8> {
   claim result.size == 8 + 4 * sample.color.size
 
   numbers_are_in_place(sample.color)
-  number_bytes(sample.depth) + number_bytes(sample.opacity) + sample.color.flat_map(number_bytes)
+  number_bytes(sample.front) + number_bytes(sample.opacity) + sample.color.flat_map(number_bytes)
 }
 
 // The bytes are counts that match these samples, then the samples themselves, and nothing more.
@@ -122,7 +122,7 @@ fn counts_bytes(counts: [Count]) -> List<u8> {
 fn put_sample(edit out: List<u8>, sample: Sample) {
   claim out == old out + sample_bytes(sample)
 
-  out.put_le32(sample.depth.bits())
+  out.put_le32(sample.front.bits())
   out.put_le32(sample.opacity.bits())
   for value in sample.color { out.put_le32(value.bits()) }
 }
@@ -222,7 +222,7 @@ fn read_sample(bytes: [u8], x: i32) -> Sample {
 
   depth = read_number(bytes, 0)
   opacity = Opacity.of(read_number(bytes, 4)) else fail Damage.bad_number
-  Sample { x, depth, opacity, color: read_color(bytes[8..]) }
+  Sample { x, front: depth, opacity, color: read_color(bytes[8..]) }
 }
 
 fn read_color(bytes: [u8]) -> List<Number> {

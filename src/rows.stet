@@ -3,7 +3,7 @@ import ./numbers { Number, Opacity }
 
 // One layer of the pixel in column x. `color` has a value for each of the image's channels, already
 // multiplied by the opacity.
-pub data Sample { x: i32, depth: Number, opacity: Opacity, color: List<Number> }
+pub data Sample { x: i32, front: Number, opacity: Opacity, color: List<Number> }
 
 // Samples are ordered by their fields, from first to last. Every field counts, so only identical
 // samples tie, and where a sample came from can't affect its place.
@@ -14,7 +14,7 @@ fn comes_before(a: Sample, b: Sample) -> Bool { a < b }
 pub fn Sample.is_opaque(self) -> Bool { @opacity == 1.0 }
 
 pub fn Sample.hides(self, other: Sample) -> Bool {
-  @x == other.x and @is_opaque() and @depth < other.depth
+  @x == other.x and @is_opaque() and @front < other.front
 }
 
 // The samples of all the pixels in a row, in one list.
@@ -27,7 +27,7 @@ pub proof fn runs_from_near_to_far(row: Row, earlier: Int, later: Int) {
 
   spec first = row.samples[earlier]
   spec second = row.samples[later]
-  claim first.x < second.x or (first.x == second.x and first.depth <= second.depth)
+  claim first.x < second.x or (first.x == second.x and first.front <= second.front)
 }
 
 // Puts the samples in order, and keeps them all.
@@ -52,7 +52,7 @@ pub fn Row.of_sorted(take samples: List<Sample>) -> Row? {
 
 pub spec fn is_hidden(sample: Sample, samples: [Sample]) -> Bool {
   any other in samples {
-    other.x == sample.x and other.opacity == 1.0 and other.depth < sample.depth
+    other.x == sample.x and other.opacity == 1.0 and other.front < sample.front
   }
 }
 
@@ -81,7 +81,7 @@ fn without_hidden(row: Row) -> Row {
       if earlier.is_opaque() {
         blocker is some(wall)
           and (earlier.x < samples[wall].x
-            or (earlier.x == samples[wall].x and samples[wall].depth <= earlier.depth))
+            or (earlier.x == samples[wall].x and samples[wall].front <= earlier.front))
       }
     }
 
@@ -116,7 +116,7 @@ proof fn only_identical_samples_tie(a: Sample, b: Sample) {
 // A merge never punches a hole in the picture: it keeps whatever is at the front of each pixel.
 pub proof fn front_is_kept(samples: List<Sample>, front: Sample) {
   require samples.count_of(front) > 0
-  require every other in samples { other.x != front.x or front.depth <= other.depth }
+  require every other in samples { other.x != front.x or front.front <= other.front }
 
   claim merge(samples).samples.count_of(front) == samples.count_of(front)
 }

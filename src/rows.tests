@@ -1,5 +1,5 @@
 fn sample(depth: Number, opacity: Opacity, red: Number = 0.0, x: i32 = 0) -> Sample {
-  Sample { x, depth, opacity, color: [red] }
+  Sample { x, front: depth, opacity, color: [red] }
 }
 
 test "samples are ordered by column, depth, opacity and then color" {

@@ -154,7 +154,7 @@ fn parse_sample(words: [Text], channel_count: Size) -> (i32, Sample) {
   y = coordinate(words[1])
   depth = number(words[2])
   opacity = numbers.parse_opacity(words[3]) else fail Problem.bad_opacity(words[3])
-  (y, Sample { x, depth, opacity, color: words[4..].map(word => number(word)) })
+  (y, Sample { x, front: depth, opacity, color: words[4..].map(word => number(word)) })
 }
 
 fn coordinate(word: Str) -> i32 {
@@ -178,7 +178,7 @@ pub const end_text = "end\n"
 pub fn row_text(y: i32, row: Row) -> Text {
   var text = ""
   for sample in row.samples {
-    text.add("{sample.x} {y} {sample.depth} {sample.opacity}")
+    text.add("{sample.x} {y} {sample.front} {sample.opacity}")
     for value in sample.color { text.add(" {value}") }
     text.push('\n')
   }
