@@ -9,7 +9,7 @@ fn example_header(channels: [Text] = ["B", "R"]) -> Header {
 }
 
 fn example_row(x: i32) -> Row {
-  Row([Sample { x, front: 2.0, opacity: 0.5, color: [0.0, 1.0] }])
+  Row([Sample { x, front: 2.0, back: 2.0, opacity: 0.5, color: [0.0, 1.0] }])
 }
 
 // Each row has one sample, whose x is the row's y.

@@ -1,5 +1,5 @@
 fn sample(depth: Number, opacity: Opacity, red: Number) -> Sample {
-  Sample { x: 0, front: depth, opacity, color: [red] }
+  Sample { x: 0, front: depth, back: depth, opacity, color: [red] }
 }
 
 test "each layer shows through those in front of it" {

@@ -122,6 +122,7 @@ pub fn with_channels(samples: [Sample], from: [Text], to: [Text]) -> List<Sample
   samples.map(sample => Sample {
     x: sample.x,
     front: sample.front,
+    back: sample.back,
     opacity: sample.opacity,
     color: sources.map(source => if source is some(at) { sample.color[at] } else { 0.0 }),
   })
@@ -151,6 +152,7 @@ spec fn value_in(sample: Sample, channels: [Text], name: Text) -> Number {
 spec fn is_rearranged(was: Sample, now: Sample, from: [Text], to: [Text]) -> Bool {
   now.x == was.x
     and now.front == was.front
+    and now.back == was.back
     and now.opacity == was.opacity
     and now.color.size == to.size
     and every i, name in to {

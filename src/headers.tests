@@ -24,7 +24,7 @@ test "a rectangle has at least one pixel" {
 }
 
 test "colors follow their channels' names" {
-  sample = Sample { x: 1, front: 2.0, opacity: 0.5, color: [0.25, 0.75] }
+  sample = Sample { x: 1, front: 2.0, back: each(2.0, 3.0), opacity: 0.5, color: [0.25, 0.75] }
   expect with_channels([sample], ["R", "B"], ["B", "G", "R"])
     == [Sample { ..sample, color: [0.75, 0.0, 0.25] }]
 }

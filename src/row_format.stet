@@ -222,7 +222,7 @@ fn read_sample(bytes: [u8], x: i32) -> Sample {
 
   depth = read_number(bytes, 0)
   opacity = Opacity.of(read_number(bytes, 4)) else fail Damage.bad_number
-  Sample { x, front: depth, opacity, color: read_color(bytes[8..]) }
+  Sample { x, front: depth, back: depth, opacity, color: read_color(bytes[8..]) }
 }
 
 fn read_color(bytes: [u8]) -> List<Number> {

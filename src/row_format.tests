@@ -6,9 +6,9 @@ fn words(values: [u32]) -> List<u8> { values.flat_map(value => copy value.le_byt
 
 test "the format, worked by hand" {
   row = Row([
-    Sample { x: -1, front: 1.0, opacity: 0.5, color: [2.0] },
-    Sample { x: -1, front: 2.0, opacity: 1.0, color: [0.0] },
-    Sample { x: 7, front: 0.5, opacity: 0.0, color: [1.0] },
+    Sample { x: -1, front: 1.0, back: 1.0, opacity: 0.5, color: [2.0] },
+    Sample { x: -1, front: 2.0, back: 2.0, opacity: 1.0, color: [0.0] },
+    Sample { x: 7, front: 0.5, back: 0.5, opacity: 0.0, color: [1.0] },
   ])
   bytes = words([2, 0xffff_ffff, 2, 7, 3, one, half, two, two, one, 0, half, 0, one])
   expect encode(row, 1) == bytes
@@ -19,6 +19,7 @@ test "any row reads back" (drawn: List<(i8, Number, Opacity, Number, Number)>) {
   row = Row(drawn.map(((x, depth, opacity, a, b)) => Sample {
     x,
     front: depth,
+    back: depth,
     opacity,
     color: [a, b],
   }))

@@ -2,8 +2,10 @@
 import ./numbers { Number, Opacity }
 
 // One layer of the pixel in column x. `color` has a value for each of the image's channels, already
-// multiplied by the opacity.
-pub data Sample { x: i32, front: Number, opacity: Opacity, color: List<Number> }
+// multiplied by the opacity. A thick sample fills the depths from `front` to `back` evenly, and its
+// opacity and color are those of that whole range. A point's front and back are equal.
+pub data Sample { x: i32, front: Number, back: Number, opacity: Opacity, color: List<Number> }
+  where front <= back
 
 // Samples are ordered by their fields, from first to last. Every field counts, so only identical
 // samples tie, and where a sample came from can't affect its place.
@@ -12,6 +14,8 @@ Sample is Ordered
 fn comes_before(a: Sample, b: Sample) -> Bool { a < b }
 
 pub fn Sample.is_opaque(self) -> Bool { @opacity == 1.0 }
+
+pub fn Sample.is_thick(self) -> Bool { @front < @back }
 
 pub fn Sample.hides(self, other: Sample) -> Bool {
   @x == other.x and @is_opaque() and @front < other.front
@@ -28,6 +32,7 @@ pub proof fn runs_from_near_to_far(row: Row, earlier: Int, later: Int) {
   spec first = row.samples[earlier]
   spec second = row.samples[later]
   claim first.x < second.x or (first.x == second.x and first.front <= second.front)
+  claim if first.x == second.x and first.front == second.front { first.back <= second.back }
 }
 
 // Puts the samples in order, and keeps them all.
@@ -58,7 +63,7 @@ pub spec fn is_hidden(sample: Sample, samples: [Sample]) -> Bool {
 
 // Makes one row of the samples that several images have in it.
 pub fn merge(take samples: List<Sample>) -> Row {
-  // The row has exactly the samples that no fully opaque one is strictly nearer than.
+  // The row has just the samples that no fully opaque one starts in front of, and has them whole.
   claim is_permutation(
     result.samples,
     (old samples).filter(sample => not is_hidden(sample, old samples)),

@@ -1,5 +1,9 @@
 fn sample(depth: Number, opacity: Opacity, red: Number = 0.0, x: i32 = 0) -> Sample {
-  Sample { x, front: depth, opacity, color: [red] }
+  Sample { x, front: depth, back: depth, opacity, color: [red] }
+}
+
+fn thick(front: Number, back: Number, opacity: Opacity) -> Sample {
+  Sample { x: 0, front, back, opacity, color: [0.0] }
 }
 
 test "samples are ordered by column, depth, opacity and then color" {
@@ -32,3 +36,24 @@ test "what's nearly opaque hides nothing, even in many layers" {
 }
 
 test "an empty row stays empty" { expect merge([]).samples.is_empty() }
+
+test "the back counts after the front, and before the opacity" {
+  in_order: List<Sample> = [
+    thick(4.0, 99.0, 1.0),
+    sample(5.0, 1.0),
+    thick(5.0, 9.0, 0.5),
+    thick(5.0, 9.0, 1.0),
+    thick(5.0, 12.0, 0.25),
+  ]
+  expect Row(in_order.reversed()).samples == in_order
+}
+
+test "smoke that runs on behind a wall is kept whole" {
+  kept: List<Sample> = [thick(10.0, 20.0, 0.75), sample(15.0, 1.0), thick(15.0, 30.0, 0.5)]
+  expect merge([thick(16.0, 18.0, 0.5)] + kept).samples == kept
+}
+
+test "a thick wall hides whatever starts beyond its front, even inside it" {
+  kept: List<Sample> = [thick(5.0, 7.0, 0.5), thick(5.0, 9.0, 1.0), thick(5.0, 12.0, 0.25)]
+  expect merge([sample(7.0, 1.0), thick(5.0000005, 6.0, 0.5)] + kept).samples == kept
+}

@@ -154,7 +154,7 @@ fn parse_sample(words: [Text], channel_count: Size) -> (i32, Sample) {
   y = coordinate(words[1])
   depth = number(words[2])
   opacity = numbers.parse_opacity(words[3]) else fail Problem.bad_opacity(words[3])
-  (y, Sample { x, front: depth, opacity, color: words[4..].map(word => number(word)) })
+  (y, Sample { x, front: depth, back: depth, opacity, color: words[4..].map(word => number(word)) })
 }
 
 fn coordinate(word: Str) -> i32 {

@@ -46,7 +46,7 @@ test "any sample reads back exactly" (
   red: Number,
 ) {
   header = Header(Rectangle { left: x, top: y, right: x, bottom: y }, ["R"])
-  row = Row([Sample { x, front: depth, opacity, color: [red] }])
+  row = Row([Sample { x, front: depth, back: depth, opacity, color: [red] }])
   expect parse(header_text(header) + row_text(y, row) + end_text)
     == Image { header, rows: [(y, row)] }
 }
