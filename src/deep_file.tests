@@ -102,6 +102,14 @@ test "a forged file that breaks no rule is like any other" {
   expect forged_rows([-1, 1]) == file_bytes(example_header(), [-1, 1])
 }
 
+test "a file that stores an empty row is accepted" {
+  contents = forged(header_bytes(example_header()), [
+    (0, [0, 0, 0, 0]),
+    (1, row_format.encode(example_row(1), 2)),
+  ])
+  expect read_every_row(contents) == [Row([]), example_row(1)]
+}
+
 test "rows that are repeated, out of order or outside the rectangle are refused" {
   ys: [i32; 2] = each([1, 1], [2, 1], [-3, 1], [1, 5])
   expect opened(forged_rows(ys)) fails Unreadable { fault: :bad_table, .. }

@@ -3,12 +3,18 @@
 //     the number of pixels that have samples
 //     for each of them, from left to right: its x, and the cumulative count of samples
 //     for each sample: its depth, its opacity, and a value for each channel
+//
+// A row that has a thick sample starts with an extra 0, and each of its samples has a front and a
+// back in place of a depth. No other row may. To a program from before thickness, that 0 is a row
+// with no pixels and with bytes left over, which it refuses.
 import ./numbers { Number, Opacity }
 import ./rows { Row, Sample }
 
 pub table Damage | message: LogLine {
   bad_counts     | "its counts don't match its samples"
   bad_number     | "a sample has an invalid number"
+  bad_back       | "a sample's back is nearer than its front"
+  needless_backs | "it stores backs, but has no thick sample"
   out_of_order   | "its samples are out of order"
 }
 
@@ -58,27 +64,51 @@ spec fn number_bytes(number: Number) -> List<u8> {
   [u8.wrap(bits), u8.wrap(bits >> 8), u8.wrap(bits >> 16), u8.wrap(bits >> 24)]
 }
 
-spec fn sample_bytes(sample: Sample) -> List<u8> {
-  claim result.size == 8 + 4 * sample.color.size
+spec fn stored_size(channel_count: Int, has_backs: Bool) -> Int {
+  (if has_backs { 12 } else { 8 }) + 4 * channel_count
+}
+
+spec fn sample_bytes(sample: Sample, has_backs: Bool) -> List<u8> {
+  claim result.size == stored_size(sample.color.size, has_backs)
 
   numbers_are_in_place(sample.color)
-  number_bytes(sample.front) + number_bytes(sample.opacity) + sample.color.flat_map(number_bytes)
+  number_bytes(sample.front)
+    + (if has_backs { number_bytes(sample.back) } else { [] })
+    + number_bytes(sample.opacity)
+    + sample.color.flat_map(number_bytes)
+}
+
+spec fn samples_bytes(samples: [Sample], has_backs: Bool) -> List<u8> {
+  samples.flat_map(sample => sample_bytes(sample, has_backs))
+}
+
+// The sample has a value for each channel, and has no thickness unless there's room for its back.
+spec fn fits(sample: Sample, channel_count: Int, has_backs: Bool) -> Bool {
+  sample.color.size == channel_count and (has_backs or sample.back == sample.front)
 }
 
 // The bytes are counts that match these samples, then the samples themselves, and nothing more.
-spec fn is_laid_out(bytes: [u8], counts: [Count], samples: [Sample]) -> Bool {
+spec fn is_laid_out(bytes: [u8], counts: [Count], samples: [Sample], has_backs: Bool) -> Bool {
   has_counts(bytes, counts)
     and counts_match(counts, samples)
-    and bytes[4 + 8 * counts.size..] == samples.flat_map(sample_bytes)
+    and bytes[4 + 8 * counts.size..] == samples_bytes(samples, has_backs)
+}
+
+// The bytes are this row's, apart from any extra 0.
+spec fn is_body(bytes: [u8], row: Row, channel_count: Int, has_backs: Bool) -> Bool {
+  (every sample in row.samples { fits(sample, channel_count, has_backs) })
+    and any counts: List<Count> { is_laid_out(bytes, counts, row.samples, has_backs) }
 }
 
 // The bytes are this row's, in a file that has this many channels.
 pub spec fn stores(bytes: [u8], row: Row, channel_count: Int) -> Bool {
-  (every sample in row.samples { sample.color.size == channel_count })
-    and any counts: List<Count> { is_laid_out(bytes, counts, row.samples) }
+  if rows.are_points(row.samples) { return is_body(bytes, row, channel_count, has_backs: false) }
+  bytes.size > 4
+    and bytes.load_le32(0) == 0
+    and is_body(bytes[4..], row, channel_count, has_backs: true)
 }
 
-// Every column, depth, opacity and color reads back, bit for bit.
+// Every column, front, back, opacity and color reads back, bit for bit.
 pub proof fn reads_back(row: Row, channel_count: u32) {
   require every sample in row.samples { sample.color.size == channel_count }
 
@@ -90,17 +120,27 @@ pub fn encode(row: Row, channel_count: u32) -> List<u8> {
 
   claim stores(result, row, channel_count)
 
+  if not row.has_thick_sample() { return encode_body(row, channel_count, has_backs: false) }
+  concat([u32(0).le_bytes(), encode_body(row, channel_count, has_backs: true)])
+}
+
+fn encode_body(row: Row, channel_count: u32, has_backs: Bool) -> List<u8> {
+  proved require every sample in row.samples { fits(sample, channel_count, has_backs) }
+
+  claim is_body(result, row, channel_count, has_backs)
+
   // The bytes hold the row's counts, and then as many samples as those add up to.
   spec counts = counts_of(row)
   claim has_counts(result, counts)
-  claim result.size == 4 + 8 * counts.size + row.samples.size * (8 + 4 * channel_count)
+  claim result.size
+    == 4 + 8 * counts.size + row.samples.size * stored_size(channel_count, has_backs)
 
   var out = counts_bytes(counts_of(row))
   spec start = out
   for at, sample in row.samples {
-    invariant out == start + row.samples[..at].flat_map(sample_bytes)
+    invariant out == start + samples_bytes(row.samples[..at], has_backs)
 
-    put_sample(edit out, sample)
+    put_sample(edit out, sample, has_backs)
   }
 
   out
@@ -119,10 +159,11 @@ fn counts_bytes(counts: [Count]) -> List<u8> {
   out
 }
 
-fn put_sample(edit out: List<u8>, sample: Sample) {
-  claim out == old out + sample_bytes(sample)
+fn put_sample(edit out: List<u8>, sample: Sample, has_backs: Bool) {
+  claim out == old out + sample_bytes(sample, has_backs)
 
   out.put_le32(sample.front.bits())
+  if has_backs { out.put_le32(sample.back.bits()) }
   out.put_le32(sample.opacity.bits())
   for value in sample.color { out.put_le32(value.bits()) }
 }
@@ -134,19 +175,35 @@ pub fn decode(bytes: [u8], channel_count: u32) -> Row {
     if stores(bytes, row, channel_count) { succeeds and identical(result, row) }
   }
 
+  // A 0 with nothing after it is an empty row.
+  has_backs = bytes.size > 4 and bytes.load_le32(0) == 0
+  if not has_backs { return decode_body(bytes, channel_count, has_backs) }
+
+  row = decode_body(bytes[4..], channel_count, has_backs)
+  if not row.has_thick_sample() { fail Damage.needless_backs }
+  row
+}
+
+fn decode_body(bytes: [u8], channel_count: u32, has_backs: Bool) -> Row {
+  claim if succeeds { is_body(bytes, result, channel_count, has_backs) }
+  claim every row: Row {
+    if is_body(bytes, row, channel_count, has_backs) { succeeds and identical(result, row) }
+  }
+
   // A row is accepted only if the counts in its bytes match its samples, with no bytes left over.
   claim if succeeds {
     any counts: List<Count> {
       has_counts(bytes, counts)
         and counts_match(counts, result.samples)
-        and bytes.size == 4 + 8 * counts.size + result.samples.size * (8 + 4 * channel_count)
+        and bytes.size
+          == 4 + 8 * counts.size + result.samples.size * stored_size(channel_count, has_backs)
     }
   }
 
   pixel_count = bytes.le32(0) else fail Damage.bad_counts
   samples_at = 4 + 8 * Int(pixel_count)
   counts = read_counts(bytes.slice(4, samples_at) else fail Damage.bad_counts)
-  samples = read_samples(bytes[samples_at..], counts, channel_count)
+  samples = read_samples(bytes[samples_at..], counts, channel_count, has_backs)
   Row.of_sorted(samples) else fail Damage.out_of_order
 }
 
@@ -157,33 +214,44 @@ fn read_counts(bytes: [u8]) -> List<Count> {
   })
 }
 
-spec fn are_stored(bytes: [u8], counts: [Count], samples: [Sample], channel_count: Int) -> Bool {
+spec fn are_stored(
+  bytes: [u8],
+  counts: [Count],
+  samples: [Sample],
+  channel_count: Int,
+  has_backs: Bool,
+) -> Bool {
   counts_match(counts, samples)
-    and bytes == samples.flat_map(sample_bytes)
-    and every sample in samples { sample.color.size == channel_count }
+    and bytes == samples_bytes(samples, has_backs)
+    and every sample in samples { fits(sample, channel_count, has_backs) }
 }
 
-fn read_samples(bytes: [u8], counts: [Count], channel_count: u32) -> List<Sample> {
+fn read_samples(bytes: [u8], counts: [Count], channel_count: u32, has_backs: Bool) -> List<Sample> {
   claim if succeeds { counts_match(counts, result) }
-  claim if succeeds { bytes.size == result.size * (8 + 4 * channel_count) }
-  claim if succeeds { bytes == result.flat_map(sample_bytes) }
   claim if succeeds {
-    every sample in result { sample.color.size == channel_count }
+    bytes.size == result.size * stored_size(channel_count, has_backs)
+  }
+
+  claim if succeeds { bytes == samples_bytes(result, has_backs) }
+  claim if succeeds {
+    every sample in result { fits(sample, channel_count, has_backs) }
   }
 
   claim every stored: List<Sample> {
-    if are_stored(bytes, counts, stored, channel_count) { succeeds and identical(result, stored) }
+    if are_stored(bytes, counts, stored, channel_count, has_backs) {
+      succeeds and identical(result, stored)
+    }
   }
 
-  sample_size = 8 + 4 * Int(channel_count)
+  sample_size = color_offset(has_backs) + 4 * Int(channel_count)
   var samples = List<Sample>(), rest = bytes
   for i, count in counts {
     invariant counts_match(counts[..i], samples)
     invariant bytes.size == samples.size * sample_size + rest.size
-    invariant bytes == samples.flat_map(sample_bytes) + rest
-    invariant every sample in samples { sample.color.size == channel_count }
+    invariant bytes == samples_bytes(samples, has_backs) + rest
+    invariant every sample in samples { fits(sample, channel_count, has_backs) }
     invariant every stored: List<Sample> {
-      if are_stored(bytes, counts, stored, channel_count) {
+      if are_stored(bytes, counts, stored, channel_count, has_backs) {
         samples.size <= stored.size and identical(samples, stored[..samples.size])
       }
     }
@@ -193,16 +261,16 @@ fn read_samples(bytes: [u8], counts: [Count], channel_count: u32) -> List<Sample
     }
 
     while samples.size < count.total {
-      invariant bytes == samples.flat_map(sample_bytes) + rest
-      invariant every sample in samples { sample.color.size == channel_count }
+      invariant bytes == samples_bytes(samples, has_backs) + rest
+      invariant every sample in samples { fits(sample, channel_count, has_backs) }
       invariant every stored: List<Sample> {
-        if are_stored(bytes, counts, stored, channel_count) {
+        if are_stored(bytes, counts, stored, channel_count, has_backs) {
           samples.size <= stored.size and identical(samples, stored[..samples.size])
         }
       }
 
       if rest.size < sample_size { fail Damage.bad_counts }
-      samples.push(read_sample(rest[..sample_size], count.x))
+      samples.push(read_sample(rest[..sample_size], count.x, has_backs))
       rest = rest[sample_size..]
     }
   }
@@ -211,18 +279,31 @@ fn read_samples(bytes: [u8], counts: [Count], channel_count: u32) -> List<Sample
   samples
 }
 
-fn read_sample(bytes: [u8], x: i32) -> Sample {
-  require bytes.size >= 8
+fn color_offset(has_backs: Bool) -> Int {
+  if has_backs { 12 } else { 8 }
+}
+
+fn read_sample(bytes: [u8], x: i32, has_backs: Bool) -> Sample {
+  require bytes.size >= color_offset(has_backs)
   proved require bytes.size % 4 == 0
 
-  claim if succeeds { result.x == x and bytes == sample_bytes(result) }
+  claim if succeeds { result.x == x and bytes == sample_bytes(result, has_backs) }
+  claim if succeeds { has_backs or result.back == result.front }
   claim every stored: Sample {
-    if stored.x == x and bytes == sample_bytes(stored) { succeeds and identical(result, stored) }
+    if stored.x == x
+        and bytes == sample_bytes(stored, has_backs)
+        and (has_backs or stored.back == stored.front) {
+      succeeds and identical(result, stored)
+    }
   }
 
-  depth = read_number(bytes, 0)
-  opacity = Opacity.of(read_number(bytes, 4)) else fail Damage.bad_number
-  Sample { x, front: depth, back: depth, opacity, color: read_color(bytes[8..]) }
+  front = read_number(bytes, 0)
+  back = if has_backs { read_number(bytes, 4) } else { front }
+  if back < front { fail Damage.bad_back }
+
+  color_at = color_offset(has_backs)
+  opacity = Opacity.of(read_number(bytes, color_at - 4)) else fail Damage.bad_number
+  Sample { x, front, back, opacity, color: read_color(bytes[color_at..]) }
 }
 
 fn read_color(bytes: [u8]) -> List<Number> {

@@ -66,3 +66,63 @@ test "a row with a changed word is refused, or is just what those bytes mean" (a
   row = decode(words(values), 1) catch _ { return }
   expect encode(row, 1) == words(values)
 }
+
+// ## Rows with a thick sample
+
+// In column 5, a point at 0.5 and smoke from 1 to 2, with one channel.
+const thick_words: List<u32> = [0, 1, 5, 2, half, half, one, two, one, two, half, one]
+
+test "the format of a thick row, worked by hand" {
+  row = Row([
+    Sample { x: 5, front: 0.5, back: 0.5, opacity: 1.0, color: [2.0] },
+    Sample { x: 5, front: 1.0, back: 2.0, opacity: 0.5, color: [1.0] },
+  ])
+  expect encode(row, 1) == words(thick_words)
+  expect decode(words(thick_words), 1) == row
+}
+
+test "any thick row reads back" (drawn: List<(i8, Number, Number, Opacity, Number)>) {
+  row = Row(drawn.map(((x, a, b, opacity, red)) => Sample {
+    x,
+    front: min(a, b),
+    back: max(a, b),
+    opacity,
+    color: [red],
+  }))
+
+  expect decode(encode(row, 1), 1) == row
+}
+
+test "an empty row isn't taken for a thick one" {
+  expect encode(Row([]), 1) == words([0])
+  expect decode(words([0]), 1).samples.is_empty()
+}
+
+test "a back that's invalid, nearer than its front or out of order is refused" {
+  bad: u32 = each(0x7fc0_0000, 0x7f80_0000, 0x8000_0000)
+  expect decode(words([0, 1, 5, 1, 0, bad, half]), 0) fails :bad_number
+  expect decode(words([0, 1, 5, 1, two, one, half]), 0) fails :bad_back
+  expect decode(words([0, 1, 5, 2, 0, two, half, 0, one, one]), 0) fails :out_of_order
+}
+
+test "a row of points that stores backs is refused" {
+  expect decode(words([0, 1, 5, 1, one, one, half]), 0) fails :needless_backs
+  expect decode(words([0, 0]), 0) fails :needless_backs
+}
+
+test "a thick row whose counts don't match its bytes is refused" {
+  good = words(thick_words)
+  for size in 5..good.size { expect decode(good[..size], 1) fails :bad_counts }
+  expect decode(good + List.filled(each(1, 4, 16), u8(0)), 1) fails :bad_counts
+  expect decode(good[4..], 1) fails _
+}
+
+test "a thick row with a changed word is refused, or is just what those bytes mean" (
+  at: u8,
+  word: u32,
+) {
+  var values = copy thick_words
+  values[Int(at) % values.size] = word
+  row = decode(words(values), 1) catch _ { return }
+  expect encode(row, 1) == words(values)
+}

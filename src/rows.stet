@@ -55,6 +55,16 @@ pub fn Row.of_sorted(take samples: List<Sample>) -> Row? {
   Row { samples }
 }
 
+pub spec fn are_points(samples: [Sample]) -> Bool {
+  every sample in samples { sample.back == sample.front }
+}
+
+pub fn Row.has_thick_sample(self) -> Bool {
+  claim result == not are_points(@samples)
+
+  @samples.any(sample => sample.is_thick())
+}
+
 pub spec fn is_hidden(sample: Sample, samples: [Sample]) -> Bool {
   any other in samples {
     other.x == sample.x and other.opacity == 1.0 and other.front < sample.front
