@@ -2,6 +2,7 @@
 import unicode
 import ./flattening { Composite, six_places }
 import ./rows { Sample }
+import ./showing
 
 pub data Layer { sample: Sample, file: Text }
 
@@ -65,23 +66,23 @@ pub fn explain(x: i32, y: i32, channels: [Text], take layers: List<Layer>) -> Te
 
   if layers.is_empty() { return "pixel ({x}, {y}) has no samples\n" }
   fates = judge(edit layers)
+  pixel = layers.map(layer => layer.sample)
+  shares = showing.shares_of(pixel)
 
   titles: List<Text> = ["layer", "file", "depth", "opacity"]
   var lines: List<List<Text>> = [titles + channels + ["showing"]]
-  var composite = Composite(channels.size)
   for at, layer in layers {
     Sample { front: depth, opacity, color, .. } = layer.sample
     var line: List<Text> = ["{at + 1}", layer.file, "{depth}", "{opacity}"]
     line += color.map(value => "{value}")
-    line.push(six_places(composite.showing))
+    line.push(six_places(shares[at]))
     if remark(fates[at]) is some(text) { line.push(text) }
     lines.push(line)
-    composite.add_behind(layer.sample)
   }
 
   "pixel ({x}, {y}) has {layers.size.with_noun("layer", "layers")}, from near to far\n"
     + unicode.format_table(lines, [])
-    + summary(channels, composite)
+    + summary(channels, flattening.flattened(pixel, channels.size))
 }
 
 fn remark(fate: Fate) -> Text? {

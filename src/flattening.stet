@@ -1,30 +1,31 @@
-// Flattens deep pixels to one color each, by laying each sample over those behind it.
+// Flattens deep pixels to one color each, by adding up what shows of each sample.
 import io
 import ./headers { Header }
 import ./numbers { Number, Opacity }
 import ./rows { Row, Sample }
+import ./showing { shares_of }
 
 const negative_zero_bits = 0x8000_0000_0000_0000
 
-// The samples of a pixel so far, from near to far. `showing` is how much of the next one will show
-// through them.
+// The samples of a pixel so far, from near to far. `showing` is how much would show through
+// all of them.
 pub type Composite { pub readonly showing: F64, pub readonly color: List<F64> }
   claim 0.0 <= @showing <= 1.0
   // Adding 0 would change a negative zero.
   claim every value in @color { value.bits() != negative_zero_bits }
 
-pub fn Composite.new(channel_count: Size) -> Composite {
+fn Composite.new(channel_count: Size) -> Composite {
   Composite { showing: 1.0, color: List.filled(channel_count, 0.0) }
 }
 
-pub fn Composite.add_behind(edit self, sample: Sample) {
+fn Composite.add(edit self, sample: Sample, share: F64) {
   require sample.color.size == @color.size
 
   // Nothing shows through an opaque sample, and what doesn't show changes nothing.
   claim if sample.opacity == 1.0 { @showing == 0.0 }
-  claim if old @showing == 0.0 { identical(self, old self) }
+  claim if old @showing == 0.0 and share == 0.0 { identical(self, old self) }
 
-  for channel, value in sample.color { @color[channel] += @showing * value }
+  for channel, value in sample.color { @color[channel] += share * value }
   @showing *= 1.0 - F64(sample.opacity)
 }
 
@@ -53,15 +54,28 @@ spec fn is_flattened(composite: Composite, pixel: [Sample]) -> Bool {
     and every channel, value in composite.color { identical(value, value_after(pixel, channel)) }
 }
 
-fn flattened(pixel: [Sample], channel_count: Size) -> Composite {
-  claim result.color.size == channel_count and is_flattened(result, pixel)
+pub fn flattened(pixel: [Sample], channel_count: Size) -> Composite {
+  claim result.color.size == channel_count
 
+  // The opacity comes from the samples' opacities alone, however thick they are.
+  claim identical(result.showing, showing_after(pixel))
+
+  // Points are just laid over one another.
+  claim if rows.are_points(pixel) { is_flattened(result, pixel) }
+
+  composite_of(up_to_wall(pixel), channel_count)
+}
+
+// Nothing that's stored after the first opaque sample can show.
+fn up_to_wall(pixel: [Sample]) -> [Sample] {
+  wall = pixel.find_where(sample => sample.is_opaque()) else return pixel
+  pixel[..wall + 1]
+}
+
+fn composite_of(pixel: [Sample], channel_count: Size) -> Composite {
+  shares = shares_of(pixel)
   var composite = Composite(channel_count)
-  for at, sample in pixel {
-    invariant composite.color.size == channel_count and is_flattened(composite, pixel[..at])
-
-    composite.add_behind(sample)
-  }
+  for at, sample in pixel { composite.add(sample, shares[at]) }
 
   composite
 }

@@ -26,3 +26,39 @@ test "discarding hidden samples doesn't change the color" (drawn: List<(Number, 
   samples = drawn.map(((depth, opacity, red)) => sample(depth, opacity, red))
   expect cells(rows.merge(samples).samples, 1) == cells(Row(samples).samples, 1)
 }
+
+// ## Thick samples
+
+fn thick(a: Number, b: Number, opacity: Opacity, red: Number) -> Sample {
+  Sample { x: 0, front: min(a, b), back: max(a, b), opacity, color: [red] }
+}
+
+test "a thick sample alone flattens to its own values" (
+  a: Number,
+  b: Number,
+  opacity: Opacity,
+  red: Number,
+) {
+  expect cells([thick(a, b, opacity, red)], 1) == cells([sample(a, opacity, red)], 1)
+}
+
+test "a card that moves through smoke doesn't pop" {
+  smoke = thick(10.0, 15.0, 0.5, 0.0)
+  expect cells([smoke, sample(12.4, 1.0, 1.0)], 1) == "1.000000,0.716978"
+  expect cells([smoke, sample(12.6, 1.0, 1.0)], 1) == "1.000000,0.697372"
+}
+
+test "thickness doesn't change the opacity" (drawn: List<(Number, Number, Opacity)>) {
+  clouds = Row(drawn.map(((a, b, opacity)) => thick(a, b, opacity, 0.0)))
+  points = Row(clouds.samples.map(cloud => Sample { ..cloud, back: cloud.front }))
+  expect flattened(clouds.samples, 1)
+    .opacity()
+    .is_near(flattened(points.samples, 1).opacity(), 1e-12)
+}
+
+test "discarding changes no bit of a pixel with thick samples" (
+  drawn: List<(Number, Number, Opacity, Number)>,
+) {
+  samples = drawn.map(((a, b, opacity, red)) => thick(a, b, opacity, red))
+  expect flattened(rows.merge(samples).samples, 1) == composite_of(Row(samples).samples, 1)
+}
