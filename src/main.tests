@@ -317,6 +317,95 @@ test "the table reaches the last possible pixel" with scenarios {
   })
 }
 
+// ## Thick samples
+
+const thick_smoke = """
+  rectangle 0 0 4 0
+  channels R
+  0 0 16:18 0.5 0.5
+  0 0 10:20 0.75 0.75
+  1 0 10:20 0.75 0.75
+  2 0 -2:6 0 1
+  3 0 5:9 1 1
+  4 0 0:4 1e-30 1
+  """
+
+const thick_actor = """
+  rectangle 0 0 4 0
+  channels G
+  0 0 15 1 1
+  1 0 15:25 0.75 0.75
+  2 0 0 0.5 0.5
+  3 0 7 0.5 0.5
+  3 0 5:12 0.25 0.25
+  3 0 5:5 0.5 0.5
+  4 0 1 1 1
+  """
+
+// Like `with_tool`, where smoke.deep and actor.deep have thick samples.
+fn with_thick_files(scene: fn()) {
+  scenarios.run(main, autostart: false, files: [("smoke.txt", thick_smoke)], () => {
+    expect run_command("build smoke.txt -o smoke.deep") == CommandResult {}
+    expect run_command("build - -o actor.deep", input: thick_actor) == CommandResult {}
+    scene()
+  })
+}
+
+test "thick samples are merged whole, and mixed when they're flattened" with scenarios {
+  with_thick_files(() => {
+    expect run_command("merge smoke.deep actor.deep -o shot.deep") == CommandResult {}
+    expect run_command("dump shot.deep") == printed("""
+      begin
+      rectangle 0 0 4 0
+      channels G R
+      # x y depth opacity G R
+      0 0 10:20 0.75 0 0.75
+      0 0 15 1 1 0
+      1 0 10:20 0.75 0 0.75
+      1 0 15:25 0.75 0.75 0
+      2 0 -2:6 0 0 1
+      2 0 0 0.5 0.5 0
+      3 0 5 0.5 0.5 0
+      3 0 5:9 1 0 1
+      3 0 5:12 0.25 0.25 0
+      4 0 0:4 1e-30 0 1
+      4 0 1 1 1 0
+      end
+      """)
+    expect run_command("flatten shot.deep") == printed("""
+      x,y,opacity,G,R
+      0,0,1.000000,0.500000,0.500000
+      1,0,0.937500,0.250000,0.687500
+      2,0,0.500000,0.500000,0.625000
+      3,0,1.000000,0.500000,0.500000
+      4,0,1.000000,1.000000,0.250000
+      """)
+  })
+}
+
+test "a range that's backward or lacks an end is refused, with its line" with scenarios {
+  start = "rectangle 0 0 0 0\nchannels R\n"
+  backward = start + "0 0 -20:-10 0.5 0.5\n0 0 20:10 0.5 0.5\n"
+  endless = start + "0 0 1:2 0.5 0.5\n0 0 1000.00002:1000.00001 0.5 0.5\n0 0 10: 0.5 0.5\n"
+  with_tool(() => {
+    expect run_command("build - -o bad.deep", input: backward)
+      == refused("line 4: \"20:10\" has a back that's nearer than its front")
+    expect run_command("build - -o bad.deep", input: endless)
+      == refused("line 5: \"10:\" isn't FRONT:BACK, with two numbers that fit in 32-bit floats")
+    expect read_file_bytes("bad.deep") is none
+  })
+}
+
+test "a merge that discards every thick sample leaves no trace of them" with scenarios {
+  with_tool(() => {
+    expect run_command("build - -o plain", input: three_rows) == CommandResult {}
+    expect run_command("build - -o smoky", input: three_rows + "0 1 6:9 0.5 0.5")
+      == CommandResult {}
+    expect run_command("merge smoky -o merged") == CommandResult {}
+    expect read_file_bytes("merged") == read_file_bytes("plain")
+  })
+}
+
 // ## When a command fails
 
 fn all_files() -> Map<Text, List<u8>> { main_host().edit_disk(disk => copy disk.files) }

@@ -6,8 +6,8 @@
 //     X Y DEPTH OPACITY COLOR...
 //     end
 //
-// There's a line for each sample, in any order. A # starts a comment. The marks `begin` and `end`
-// show that the text is whole. It may have both or neither.
+// There's a line for each sample, in any order. A thick sample's DEPTH is FRONT:BACK. A # starts a
+// comment. The marks `begin` and `end` show that the text is whole. It may have both or neither.
 import ./headers { Header, Rectangle }
 import ./numbers { Number }
 import ./rows { Row, Sample }
@@ -31,6 +31,8 @@ pub type Problem =
   | bad_coordinate(Text)
   | outside(x: i32, y: i32)
   | bad_number(Text)
+  | bad_range(Text)
+  | backward_range(Text)
   | bad_opacity(Text)
 
 pub data Mistake { line_number: Int, problem: Problem }
@@ -54,6 +56,8 @@ fn message(problem: Problem) -> LogLine {
     :bad_coordinate(word) => "{word} isn't a whole number that fits in 32 bits"
     :outside(x, y) => "the pixel ({x}, {y}) is outside the rectangle"
     :bad_number(word) => "{word} isn't a number that fits in a 32-bit float"
+    :bad_range(word) => "{word} isn't FRONT:BACK, with two numbers that fit in 32-bit floats"
+    :backward_range(word) => "{word} has a back that's nearer than its front"
     :bad_opacity(word) => "{word} isn't an opacity from 0 to 1"
   }
 }
@@ -152,9 +156,20 @@ fn parse_sample(words: [Text], channel_count: Size) -> (i32, Sample) {
 
   x = coordinate(words[0])
   y = coordinate(words[1])
-  depth = number(words[2])
+  (front, back) = parse_depth(words[2])
   opacity = numbers.parse_opacity(words[3]) else fail Problem.bad_opacity(words[3])
-  (y, Sample { x, front: depth, back: depth, opacity, color: words[4..].map(word => number(word)) })
+  (y, Sample { x, front, back, opacity, color: words[4..].map(word => number(word)) })
+}
+
+// Returns the front and the back, which are compared after they're rounded.
+fn parse_depth(word: Str) -> (Number, Number) {
+  if numbers.parse(word) is some(depth) { return (depth, depth) }
+
+  (first, some(second)) = word.cut(':') else fail Problem.bad_number(word)
+  front = numbers.parse(first) else fail Problem.bad_range(word)
+  back = numbers.parse(second) else fail Problem.bad_range(word)
+  if back < front { fail Problem.backward_range(word) }
+  (front, back)
 }
 
 fn coordinate(word: Str) -> i32 {
@@ -178,10 +193,17 @@ pub const end_text = "end\n"
 pub fn row_text(y: i32, row: Row) -> Text {
   var text = ""
   for sample in row.samples {
-    text.add("{sample.x} {y} {sample.front} {sample.opacity}")
+    text.add("{sample.x} {y} ")
+    add_depth(edit text, sample)
+    text.add(" {sample.opacity}")
     for value in sample.color { text.add(" {value}") }
     text.push('\n')
   }
 
   text
+}
+
+pub fn add_depth(edit text: Text, sample: Sample) {
+  text.add("{sample.front}")
+  if sample.is_thick() { text.add(":{sample.back}") }
 }

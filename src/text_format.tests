@@ -127,3 +127,27 @@ test "mistakes in a sample" {
     == "line 3: \"nan\" isn't a number that fits in a 32-bit float"
   expect complaint(start + "0 0 1 1.5 0") == "line 3: \"1.5\" isn't an opacity from 0 to 1"
 }
+
+// ## Thick samples
+
+fn with_depth(depth: Str) -> Text { "rectangle 0 0 0 0\nchannels\n0 0 {depth} 0.5" }
+
+test "any thick sample reads back exactly" (a: Number, b: Number) {
+  header = Header(Rectangle { left: 0, top: 0, right: 0, bottom: 0 }, [])
+  row = Row([Sample { x: 0, front: min(a, b), back: max(a, b), opacity: 0.5, color: [] }])
+  expect parse(header_text(header) + row_text(0, row) + end_text).rows == [(0, row)]
+}
+
+test "a range whose ends round alike is a point" {
+  expect parse(with_depth(each("1000:1e3", "1000.00002:1000.00001", "1000.00001:1000.00002")))
+    == parse(with_depth("1000"))
+  expect reprinted(with_depth(each("-0:0", "0:-0", "1e-99:-1e-99"))) == reprinted(with_depth("0"))
+}
+
+test "mistakes in a range" {
+  word = each("10:", ":10", ":", "1:2:3", "1::2", "1:2:", "1:inf", "nan:1", "1:1e39", "a:b")
+  expect complaint(with_depth(word))
+    == "line 3: \"{word}\" isn't FRONT:BACK, with two numbers that fit in 32-bit floats"
+  expect complaint(with_depth("-10:-20"))
+    == "line 3: \"-10:-20\" has a back that's nearer than its front"
+}
