@@ -3,13 +3,23 @@ import unicode
 import ./flattening { Composite, six_places }
 import ./rows { Sample }
 import ./showing
+import ./text_format
 
 pub data Layer { sample: Sample, file: Text }
 
 // What becomes of a layer. `wall` is the position of the first opaque one.
-type Fate = in_front | opaque | level_with(wall: Size) | hidden_by(wall: Size)
+type Fate =
+  | in_front
+  | cut_off_by(wall: Size)
+  | opaque
+  | level_with(wall: Size)
+  | hidden_by(wall: Size)
 
 spec fn samples_of(layers: [Layer]) -> List<Sample> { layers.map(layer => layer.sample) }
+
+spec fn is_first_opaque(layers: [Layer], at: Int) -> Bool {
+  layers.find_where(layer => layer.sample.opacity == 1.0) is some(first) and first == at
+}
 
 fn comes_before(a: Layer, b: Layer) -> Bool { a.sample < b.sample }
 
@@ -35,6 +45,17 @@ fn judge(edit layers: List<Layer>) -> List<Fate> {
     }
   }
 
+  // A layer is called cut off just when it's listed before the first opaque one, and its back is
+  // beyond that one's front.
+  claim every at, fate in result {
+    every wall in 0..layers.size {
+      (fate is :cut_off_by(blamed) and blamed == wall)
+        == (is_first_opaque(layers, wall)
+          and at < wall
+          and layers[at].sample.back > layers[wall].sample.front)
+    }
+  }
+
   // Layers sort as a merge sorts their samples. Identical samples go by their files' names.
   layers.sort_by(layer => layer.file[..])
   proof order_is_valid(layers)
@@ -50,7 +71,8 @@ fn judge(edit layers: List<Layer>) -> List<Fate> {
   wall = layers.find_where(layer => layer.sample.is_opaque()) else layers.size
   List.filled_by(layers.size, at => {
     if at < wall {
-      :in_front
+      is_cut_off = wall < layers.size and layers[at].sample.back > layers[wall].sample.front
+      if is_cut_off { :cut_off_by(wall) } else { :in_front }
     } else if at == wall {
       :opaque
     } else if layers[wall].sample.hides(layers[at].sample) {
@@ -72,8 +94,10 @@ pub fn explain(x: i32, y: i32, channels: [Text], take layers: List<Layer>) -> Te
   titles: List<Text> = ["layer", "file", "depth", "opacity"]
   var lines: List<List<Text>> = [titles + channels + ["showing"]]
   for at, layer in layers {
-    Sample { front: depth, opacity, color, .. } = layer.sample
-    var line: List<Text> = ["{at + 1}", layer.file, "{depth}", "{opacity}"]
+    Sample { opacity, color, .. } = layer.sample
+    var depth = ""
+    text_format.add_depth(edit depth, layer.sample)
+    var line: List<Text> = ["{at + 1}", layer.file, depth, "{opacity}"]
     line += color.map(value => "{value}")
     line.push(six_places(shares[at]))
     if remark(fates[at]) is some(text) { line.push(text) }
@@ -88,6 +112,7 @@ pub fn explain(x: i32, y: i32, channels: [Text], take layers: List<Layer>) -> Te
 fn remark(fate: Fate) -> Text? {
   match fate {
     :in_front => none
+    :cut_off_by(wall) => "cut off by layer {wall + 1}, but a merge keeps it whole"
     :opaque => "opaque"
     :level_with(wall) => "covered by layer {wall + 1}, but level with it, so a merge keeps it"
     :hidden_by(wall) => "hidden by layer {wall + 1}, so a merge discards it"

@@ -383,6 +383,36 @@ test "thick samples are merged whole, and mixed when they're flattened" with sce
   })
 }
 
+test "smoke that runs on behind a wall is explained as cut off" with scenarios {
+  with_thick_files(() => {
+    expect run_command("explain 0 0 actor.deep smoke.deep") == printed("""
+      pixel (0, 0) has 3 layers, from near to far
+      layer  file        depth  opacity  G  R     showing
+      1      smoke.deep  10:20  0.75     0  0.75  0.666667  cut off by layer 2, but a merge keeps it whole
+      2      actor.deep  15     1        1  0     0.500000  opaque
+      3      smoke.deep  16:18  0.5      0  0.5   0.000000  hidden by layer 2, so a merge discards it
+      flattened: opacity 1.000000, G 0.500000, R 0.500000
+      """)
+  })
+}
+
+test "smoke that ends at a thick wall, or starts level with it" with scenarios {
+  with_tool(() => {
+    text = "rectangle 0 0 0 0\nchannels\n0 0 1:5 0.5\n0 0 5:7 0.5\n0 0 5:9 1\n0 0 5:12 0.5\n0 0 6 1"
+    expect run_command("build - -o tie", input: text) == CommandResult {}
+    expect run_command("explain 0 0 tie") == printed("""
+      pixel (0, 0) has 5 layers, from near to far
+      layer  file  depth  opacity  showing
+      1      tie   1:5    0.5      1.000000
+      2      tie   5:7    0.5      0.000000  cut off by layer 3, but a merge keeps it whole
+      3      tie   5:9    1        0.500000  opaque
+      4      tie   5:12   0.5      0.000000  covered by layer 3, but level with it, so a merge keeps it
+      5      tie   6      1        0.000000  hidden by layer 3, so a merge discards it
+      flattened: opacity 1.000000
+      """)
+  })
+}
+
 test "a range that's backward or lacks an end is refused, with its line" with scenarios {
   start = "rectangle 0 0 0 0\nchannels R\n"
   backward = start + "0 0 -20:-10 0.5 0.5\n0 0 20:10 0.5 0.5\n"
