@@ -73,9 +73,28 @@ fn up_to_wall(pixel: [Sample]) -> [Sample] {
 }
 
 fn composite_of(pixel: [Sample], channel_count: Size) -> Composite {
+  if pixel.any(sample => sample.is_thick()) { return mixed(pixel, channel_count) }
+  stacked(pixel, channel_count)
+}
+
+fn mixed(pixel: [Sample], channel_count: Size) -> Composite {
   shares = shares_of(pixel)
   var composite = Composite(channel_count)
   for at, sample in pixel { composite.add(sample, shares[at]) }
+
+  composite
+}
+
+// For points, this gives the same answer as `mixed`, and is quicker.
+fn stacked(points: [Sample], channel_count: Size) -> Composite {
+  claim result.color.size == channel_count and is_flattened(result, points)
+
+  var composite = Composite(channel_count)
+  for at, sample in points {
+    invariant composite.color.size == channel_count and is_flattened(composite, points[..at])
+
+    composite.add(sample, composite.showing)
+  }
 
   composite
 }

@@ -27,6 +27,11 @@ test "discarding hidden samples doesn't change the color" (drawn: List<(Number, 
   expect cells(rows.merge(samples).samples, 1) == cells(Row(samples).samples, 1)
 }
 
+test "mixing points just stacks them" (drawn: List<(Number, Opacity, Number)>) {
+  points = Row(drawn.map(((depth, opacity, red)) => sample(depth, opacity, red))).samples
+  expect mixed(points, 1) == stacked(points, 1)
+}
+
 // ## Thick samples
 
 fn thick(a: Number, b: Number, opacity: Opacity, red: Number) -> Sample {
