@@ -696,7 +696,14 @@ test "a command uses one take of a rewritten input, or says that it changed" wit
 type Few = Int where 0 <= it <= 2
 type Coordinate = Int where -2 <= it <= 2
 
-data Drawn { x: Coordinate, y: Coordinate, depth: Few, halves_opaque: Few, quarters: [Few; 3] }
+data Drawn {
+  x: Coordinate,
+  y: Coordinate,
+  front: Few,
+  thickness: Few,
+  halves_opaque: Few,
+  quarters: [Few; 3],
+}
 
 // The rectangle lies between any two corners, so files may nest, cross, touch or lie apart. A
 // sample that's drawn outside it is moved to its edge.
@@ -705,6 +712,16 @@ data Element {
   ys: [Coordinate; 2],
   has_channel: [Bool; 3],
   drawn: List<Drawn>,
+}
+
+// Has the test run twice: with the samples as they were drawn, and with all of them as points.
+fn thick_or_not(take elements: [Element; 3]) -> [Element; 3] {
+  if each(true, false) { return elements }
+  for edit element in elements {
+    for edit sample in element.drawn { sample.thickness = 0 }
+  }
+
+  elements
 }
 
 data Edges { left: Int, top: Int, right: Int, bottom: Int }
@@ -717,8 +734,8 @@ fn edges_of(elements: [Element]) -> Edges {
 
 fn Edges.line(self) -> Text { "rectangle {@left} {@top} {@right} {@bottom}\n" }
 
-// x, y, depth, opacity in halves, and the colors in quarters.
-type Line = (Int, Int, Int, Int, [Int; 3])
+// x, y, the front and back, opacity in halves, and the colors in quarters.
+type Line = (Int, Int, (Int, Int), Int, [Int; 3])
 
 const channel_names = ["B", "G", "R"]
 
@@ -732,12 +749,14 @@ fn Element.lines(self) -> List<Line> {
 
     x = Int(sample.x).clamp(left, right)
     y = Int(sample.y).clamp(top, bottom)
-    (x, y, sample.depth - 1, sample.halves_opaque, color)
+    front = sample.front - 1
+    (x, y, (front, front + sample.thickness), sample.halves_opaque, color)
   })
 }
 
 fn line_text(line: Line, channels: [Int]) -> Text {
-  (x, y, depth, halves, color) = line
+  (x, y, (front, back), halves, color) = line
+  depth = if front == back { "{front}" } else { "{front}:{back}" }
   "{x} {y} {depth} {F64(halves) / 2.0}"
     + channels.map(i => " {F64(color[i]) / 4.0}").join("")
     + "\n"
@@ -758,7 +777,7 @@ fn channels_of(elements: [Element]) -> List<Int> {
 }
 
 fn is_discarded(line: Line, all: [Line]) -> Bool {
-  all.any(wall => wall.0 == line.0 and wall.1 == line.1 and wall.3 == 2 and wall.2 < line.2)
+  all.any(wall => wall.0 == line.0 and wall.1 == line.1 and wall.3 == 2 and wall.2.0 < line.2.0)
 }
 
 fn merged_text(elements: [Element]) -> Text {
@@ -784,8 +803,8 @@ fn with_elements(elements: [Element; 3], scene: fn()) {
   })
 }
 
-test "a merge matches the model, in any order and in stages" (elements: [Element; 3])
-    with scenarios {
+test "a merge matches the model, in any order and in stages" (drawn: [Element; 3]) with scenarios {
+  elements = thick_or_not(drawn)
   with_elements(elements, () => {
     expect run_command("merge a b c -o shot") == CommandResult {}
     expect run_command("dump shot") == CommandResult { stdout: merged_text(elements) }
@@ -814,34 +833,102 @@ test "a dump that's cut at any byte builds to its whole file or is refused" (ele
   })
 }
 
-// Paints from far to near, which is the opposite way to the program, and discards nothing.
-fn painted(elements: [Element], x: Int, y: Int) -> List<F64> {
-  lines = elements.flat_map(element => element.lines()).filter(line => line.0 == x and line.1 == y)
-  var values = [0.0; 4]
-  for (_, _, _, halves, color) in reverse lines.sorted() {
-    opacity = F64(halves) / 2.0
-    values[0] = opacity + (1.0 - opacity) * values[0]
-    for i in 0..3 {
-      values[i + 1] = F64(color[i]) / 4.0 + (1.0 - opacity) * values[i + 1]
-    }
-  }
-
-  [values[0]] + channels_of(elements).map(i => values[i + 1])
+fn lines_at(elements: [Element], x: Int, y: Int) -> List<Line> {
+  elements.flat_map(element => element.lines()).filter(line => line.0 == x and line.1 == y).sorted()
 }
 
-test "a merged table matches painting every sample" (elements: [Element; 3]) with scenarios {
-  Edges { left, top, right, bottom } = edges_of(elements)
-  var expected = "x,y,opacity{names_text(channels_of(elements)).replace(" ", ",")}\n"
-  for y in top..=bottom {
-    for x in left..=right {
-      expected += "{x},{y},{painted(elements, x, y).map(value => value.to_fixed(6)).join(",")}\n"
-    }
+// The opacity and color of the stretch from `depth` to the next whole depth.
+fn stretch(lines: [Line], colors: [F64], depth: Int) -> (F64, F64) {
+  var density = 0.0, light = 0.0
+  for at, (_, _, (front, back), halves, _) in lines {
+    if halves == 2 or not (front <= depth < back) { continue }
+    a = F64(halves) / 2.0
+    d = -(1.0 - a).ln()
+    density += d / F64(back - front)
+    light += (if a == 0.0 { colors[at] } else { colors[at] * d / a }) / F64(back - front)
   }
 
+  opacity = 1.0 - (-density).exp()
+  (opacity, if density == 0.0 { light } else { light * opacity / density })
+}
+
+// Returns a pixel's opacity and color, if its lines had these colors. It paints from far to near,
+// which is the opposite way to the program, and discards nothing.
+fn paint(lines: [Line], colors: [F64]) -> (F64, F64) {
+  var coats = List<(F64, F64)>()
+  for depth in -1..=3 {
+    for at, (_, _, (front, back), halves, _) in lines {
+      if front == depth and (back == front or halves == 2) {
+        coats.push((F64(halves) / 2.0, colors[at]))
+      }
+    }
+
+    coats.push(stretch(lines, colors, depth))
+  }
+
+  var total = (0.0, 0.0)
+  for (opacity, color) in reverse coats {
+    total = (opacity + (1.0 - opacity) * total.0, color + (1.0 - opacity) * total.1)
+  }
+
+  total
+}
+
+fn painted(elements: [Element], x: Int, y: Int) -> List<F64> {
+  lines = lines_at(elements, x, y)
+  totals = [0, 1, 2].map(i => paint(lines, lines.map(line => F64(line.4[i]) / 4.0)))
+  [totals[0].0] + channels_of(elements).map(i => totals[i].1)
+}
+
+fn millionths(word: Str) -> Int? {
+  (whole, some(places)) = word.cut('.') else return none
+  if places.size == 6 { "{whole}{places}".to_int() } else { none }
+}
+
+// What's printed of a pixel has to match exactly, unless it has a thick sample. Then logarithms
+// come into it, so a number with six places may be 0.000001 out.
+fn expect_line(found: Str, expected: Str, pixel: [Line]) {
+  if pixel.all(line => line.2.0 == line.2.1) { expect found == expected }
+
+  found_words = found.replace(",", " , ").words().map(word => copy word)
+  expected_words = expected.replace(",", " , ").words().map(word => copy word)
+  expect found_words.size == expected_words.size
+  for i, word in found_words {
+    if millionths(word) is some(a) and millionths(expected_words[i]) is some(b) {
+      expect (a - b).abs() <= 1
+    } else {
+      expect word == expected_words[i]
+    }
+  }
+}
+
+test "a merged table matches painting every sample" (drawn: [Element; 3]) with scenarios {
+  elements = thick_or_not(drawn)
+  Edges { left, top, right, bottom } = edges_of(elements)
   with_elements(elements, () => {
     expect run_command("merge a b c -o shot") == CommandResult {}
-    expect run_command("flatten shot") == CommandResult { stdout: expected }
+    ended = run_command("flatten shot")
+    lines = ended.stdout.lines()
+    expect ended == printed(lines.join("\n"))
+    expect lines[0] == "x,y,opacity{names_text(channels_of(elements)).replace(" ", ",")}"
+
+    var at = 1
+    for y in top..=bottom {
+      for x in left..=right {
+        values = painted(elements, x, y).map(value => value.to_fixed(6)).join(",")
+        expect_line(lines[at], "{x},{y},{values}", lines_at(elements, x, y))
+        at += 1
+      }
+    }
+
+    expect lines.size == at
   })
+}
+
+fn remark_in_front(line: Line, lines: [Line]) -> Text {
+  wall = lines.find_where(other => other.3 == 2) else return ""
+  if line.2.1 <= lines[wall].2.0 { return "" }
+  " cut off by layer {wall + 1}, but a merge keeps it whole"
 }
 
 // The lines that explain a pixel, with one space between words.
@@ -865,9 +952,9 @@ fn explanation(elements: [Element], x: Int, y: Int) -> List<Text> {
   for at, (line, name) in layers {
     values = line_text(line, channels).words().list()[2..].join(" ")
     wall = lines[..at].find_where(nearer => nearer.3 == 2)
-    showing = if wall is none { 0.5.powi(lines[..at].count(nearer => nearer.3 == 1)) } else { 0.0 }
+    showing = paint(lines, List.filled_by(lines.size, i => if i == at { 1.0 } else { 0.0 })).1
     remark = match (wall, is_discarded(line, lines)) {
-      (none, _) => if line.3 == 2 { " opaque" } else { "" }
+      (none, _) => if line.3 == 2 { " opaque" } else { remark_in_front(line, lines) }
       (some(first), true) => " hidden by layer {first + 1}, so a merge discards it"
       (some(first), false) =>
         " covered by layer {first + 1}, but level with it, so a merge keeps it"
@@ -882,18 +969,36 @@ fn explanation(elements: [Element], x: Int, y: Int) -> List<Text> {
   expected + [summary]
 }
 
-test "every pixel is explained as the model says, in either order" (elements: [Element; 3])
+test "every pixel is explained as the model says, in either order" (drawn: [Element; 3])
     with scenarios {
+  elements = thick_or_not(drawn)
   Edges { left, top, right, bottom } = edges_of(elements)
   with_elements(elements, () => {
     for y in top..=bottom {
       for x in left..=right {
         explained = run_command("explain {x} {y} a b c")
         expect explained.exit_code == 0
-        expect explained.stdout.lines().map(line => line.words().list().join(" "))
-          == explanation(elements, x, y)
+        found = explained.stdout.lines().map(line => line.words().list().join(" "))
+        expected = explanation(elements, x, y)
+        expect found.size == expected.size
+        pixel = lines_at(elements, x, y)
+        for i, line in found { expect_line(line, expected[i], pixel) }
         expect run_command("explain {x} {y} c b a") == explained
       }
+    }
+  })
+}
+
+test "the last line of explain has just the numbers that flatten prints" (drawn: [Element; 3])
+    with scenarios {
+  with_elements(drawn, () => {
+    expect run_command("merge a b c -o shot") == CommandResult {}
+    table = run_command("flatten shot --skip-empty").stdout
+    lines = table.lines().map(line => line.split(',').list())
+    for cells in lines[1..] {
+      named = List.filled_by(cells.size, i => "{lines[0][i]} {cells[i]}")
+      expect run_command("explain {cells[0]} {cells[1]} a b c").stdout
+        .ends_with("flattened: {named[2..].join(", ")}\n")
     }
   })
 }
