@@ -54,6 +54,11 @@ spec fn is_flattened(composite: Composite, pixel: [Sample]) -> Bool {
     and every channel, value in composite.color { identical(value, value_after(pixel, channel)) }
 }
 
+spec fn in_sight(pixel: [Sample]) -> [Sample] {
+  wall = pixel.find_where(sample => sample.opacity == 1.0) else return pixel
+  pixel[..wall + 1]
+}
+
 pub fn flattened(pixel: [Sample], channel_count: Size) -> Composite {
   claim result.color.size == channel_count
 
@@ -63,11 +68,21 @@ pub fn flattened(pixel: [Sample], channel_count: Size) -> Composite {
   // Points are just laid over one another.
   claim if rows.are_points(pixel) { is_flattened(result, pixel) }
 
-  composite_of(up_to_wall(pixel), channel_count)
+  seen = up_to_wall(pixel)
+  prove every channel in 0..channel_count {
+    identical(value_after(seen, channel), value_after(pixel, channel))
+  } by {
+    rest_adds_nothing(pixel, channel)
+  }
+
+  proof rest_adds_nothing(pixel, 0)
+  composite_of(seen, channel_count)
 }
 
 // Nothing that's stored after the first opaque sample can show.
 fn up_to_wall(pixel: [Sample]) -> [Sample] {
+  claim identical(result, in_sight(pixel))
+
   wall = pixel.find_where(sample => sample.is_opaque()) else return pixel
   pixel[..wall + 1]
 }
@@ -78,9 +93,16 @@ fn composite_of(pixel: [Sample], channel_count: Size) -> Composite {
 }
 
 fn mixed(pixel: [Sample], channel_count: Size) -> Composite {
+  claim result.color.size == channel_count and identical(result.showing, showing_after(pixel))
+
   shares = shares_of(pixel)
   var composite = Composite(channel_count)
-  for at, sample in pixel { composite.add(sample, shares[at]) }
+  for at, sample in pixel {
+    invariant composite.color.size == channel_count
+    invariant identical(composite.showing, showing_after(pixel[..at]))
+
+    composite.add(sample, shares[at])
+  }
 
   composite
 }
@@ -109,13 +131,7 @@ pub proof fn discarding_changes_nothing(samples: List<Sample>, x: i32, channel_c
   }
 
   rows.hidden_come_after_a_wall(samples, x)
-  prove every channel in 0..channel_count {
-    identical(value_after(kept, channel), value_after(whole, channel))
-  } by {
-    hidden_add_nothing(whole, samples, channel)
-  }
-
-  hidden_add_nothing(whole, samples, 0)
+  hidden_are_out_of_sight(whole, samples)
 }
 
 // Formats a number that was worked out, as opposed to one that was stored.
@@ -166,23 +182,33 @@ proof fn nothing_shows(showing: F64, opacity: Opacity, sum: F64, value: Number) 
   claim identical(sum + showing * F64(value), sum)
 }
 
-proof fn hidden_add_nothing(pixel: [Sample], all: [Sample], channel: Int) {
+proof fn rest_adds_nothing(pixel: [Sample], channel: Int) {
+  claim identical(showing_after(in_sight(pixel)), showing_after(pixel))
+  claim identical(value_after(in_sight(pixel), channel), value_after(pixel, channel))
+
+  if pixel.last() is some(last) and in_sight(pixel).size < pixel.size {
+    spec nearer = pixel[..pixel.size - 1]
+    prove identical(in_sight(nearer), in_sight(pixel))
+    rest_adds_nothing(nearer, channel)
+    nothing_shows(
+      showing_after(nearer),
+      last.opacity,
+      value_after(nearer, channel),
+      last.color.get(channel) else 0.0,
+    )
+  }
+}
+
+proof fn hidden_are_out_of_sight(pixel: [Sample], all: [Sample]) {
   require rows.walls_come_first(pixel, all)
 
   spec kept = pixel.filter(sample => not rows.is_hidden(sample, all))
-  claim identical(showing_after(kept), showing_after(pixel))
-  claim identical(value_after(kept, channel), value_after(pixel, channel))
+  claim identical(in_sight(kept), in_sight(pixel))
 
-  if pixel.last() is some(last) {
-    spec nearer = pixel[..pixel.size - 1]
-    hidden_add_nothing(nearer, all, channel)
-    if rows.is_hidden(last, all) {
-      nothing_shows(
-        showing_after(nearer),
-        last.opacity,
-        value_after(nearer, channel),
-        last.color.get(channel) else 0.0,
-      )
-    }
-  }
+  spec seen = in_sight(pixel)
+  spec rest = pixel[seen.size..]
+  prove identical(pixel, seen + rest)
+  prove every sample in seen { not rows.is_hidden(sample, all) }
+  prove identical(seen.filter(sample => not rows.is_hidden(sample, all)), seen)
+  prove identical(kept, seen + rest.filter(sample => not rows.is_hidden(sample, all)))
 }

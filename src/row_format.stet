@@ -115,6 +115,20 @@ pub proof fn reads_back(row: Row, channel_count: u32) {
   claim if encode(row, channel_count) returns bytes { identical(decode(bytes, channel_count), row) }
 }
 
+// A program from before thickness writes and accepts just a body with no backs. A row of points is
+// still written as that, and no thick row can be taken for one.
+pub proof fn only_thick_rows_are_new(row: Row, channel_count: u32) {
+  require every sample in row.samples { sample.color.size == channel_count }
+
+  claim if encode(row, channel_count) returns bytes {
+    if rows.are_points(row.samples) {
+      is_body(bytes, row, channel_count, has_backs: false)
+    } else {
+      every other: Row { not is_body(bytes, other, channel_count, has_backs: false) }
+    }
+  }
+}
+
 pub fn encode(row: Row, channel_count: u32) -> List<u8> {
   require every sample in row.samples { sample.color.size == channel_count }
 
@@ -203,6 +217,16 @@ fn decode_body(bytes: [u8], channel_count: u32, has_backs: Bool) -> Row {
   pixel_count = bytes.le32(0) else fail Damage.bad_counts
   samples_at = 4 + 8 * Int(pixel_count)
   counts = read_counts(bytes.slice(4, samples_at) else fail Damage.bad_counts)
+  prove every stored: List<Count> {
+    if has_counts(bytes, stored) { stored == counts }
+  }
+
+  prove every row: Row {
+    if is_body(bytes, row, channel_count, has_backs) {
+      are_stored(bytes[samples_at..], counts, row.samples, channel_count, has_backs)
+    }
+  }
+
   samples = read_samples(bytes[samples_at..], counts, channel_count, has_backs)
   Row.of_sorted(samples) else fail Damage.out_of_order
 }
@@ -267,6 +291,18 @@ fn read_samples(bytes: [u8], counts: [Count], channel_count: u32, has_backs: Boo
         if are_stored(bytes, counts, stored, channel_count, has_backs) {
           samples.size <= stored.size and identical(samples, stored[..samples.size])
         }
+      }
+
+      prove every stored: List<Sample> {
+        if are_stored(bytes, counts, stored, channel_count, has_backs) {
+          samples.size < stored.size
+            and stored[samples.size].x == count.x
+            and fits(stored[samples.size], channel_count, has_backs)
+            and sample_size <= rest.size
+            and rest[..sample_size] == sample_bytes(stored[samples.size], has_backs)
+        }
+      } by {
+        next_sample_follows(stored, samples.size, rest, has_backs)
       }
 
       if rest.size < sample_size { fail Damage.bad_counts }
@@ -349,6 +385,13 @@ fn read_number(bytes: [u8], at: Int) -> Number {
 }
 
 // ## Lemmas
+
+proof fn next_sample_follows(samples: [Sample], at: Int, rest: [u8], has_backs: Bool) {
+  require 0 <= at < samples.size
+  require samples_bytes(samples, has_backs) == samples_bytes(samples[..at], has_backs) + rest
+
+  claim rest == sample_bytes(samples[at], has_backs) + samples_bytes(samples[at + 1..], has_backs)
+}
 
 // Each number has its own four bytes.
 proof fn numbers_are_in_place(values: [Number]) {
