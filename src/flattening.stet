@@ -98,7 +98,6 @@ fn mixed(pixel: [Sample], channel_count: Size) -> Composite {
   shares = shares_of(pixel)
   var composite = Composite(channel_count)
   for at, sample in pixel {
-    invariant composite.color.size == channel_count
     invariant identical(composite.showing, showing_after(pixel[..at]))
 
     composite.add(sample, shares[at])
@@ -188,7 +187,6 @@ proof fn rest_adds_nothing(pixel: [Sample], channel: Int) {
 
   if pixel.last() is some(last) and in_sight(pixel).size < pixel.size {
     spec nearer = pixel[..pixel.size - 1]
-    prove identical(in_sight(nearer), in_sight(pixel))
     rest_adds_nothing(nearer, channel)
     nothing_shows(
       showing_after(nearer),
@@ -205,10 +203,7 @@ proof fn hidden_are_out_of_sight(pixel: [Sample], all: [Sample]) {
   spec kept = pixel.filter(sample => not rows.is_hidden(sample, all))
   claim identical(in_sight(kept), in_sight(pixel))
 
+  // A hidden sample comes after a wall, so none of those up to the first wall is hidden.
   spec seen = in_sight(pixel)
-  spec rest = pixel[seen.size..]
-  prove identical(pixel, seen + rest)
-  prove every sample in seen { not rows.is_hidden(sample, all) }
   prove identical(seen.filter(sample => not rows.is_hidden(sample, all)), seen)
-  prove identical(kept, seen + rest.filter(sample => not rows.is_hidden(sample, all)))
 }

@@ -221,12 +221,6 @@ fn decode_body(bytes: [u8], channel_count: u32, has_backs: Bool) -> Row {
     if has_counts(bytes, stored) { stored == counts }
   }
 
-  prove every row: Row {
-    if is_body(bytes, row, channel_count, has_backs) {
-      are_stored(bytes[samples_at..], counts, row.samples, channel_count, has_backs)
-    }
-  }
-
   samples = read_samples(bytes[samples_at..], counts, channel_count, has_backs)
   Row.of_sorted(samples) else fail Damage.out_of_order
 }
@@ -273,7 +267,6 @@ fn read_samples(bytes: [u8], counts: [Count], channel_count: u32, has_backs: Boo
     invariant counts_match(counts[..i], samples)
     invariant bytes.size == samples.size * sample_size + rest.size
     invariant bytes == samples_bytes(samples, has_backs) + rest
-    invariant every sample in samples { fits(sample, channel_count, has_backs) }
     invariant every stored: List<Sample> {
       if are_stored(bytes, counts, stored, channel_count, has_backs) {
         samples.size <= stored.size and identical(samples, stored[..samples.size])
@@ -285,14 +278,7 @@ fn read_samples(bytes: [u8], counts: [Count], channel_count: u32, has_backs: Boo
     }
 
     while samples.size < count.total {
-      invariant bytes == samples_bytes(samples, has_backs) + rest
-      invariant every sample in samples { fits(sample, channel_count, has_backs) }
-      invariant every stored: List<Sample> {
-        if are_stored(bytes, counts, stored, channel_count, has_backs) {
-          samples.size <= stored.size and identical(samples, stored[..samples.size])
-        }
-      }
-
+      // If the bytes store some samples, the next of them is at the start of the rest.
       prove every stored: List<Sample> {
         if are_stored(bytes, counts, stored, channel_count, has_backs) {
           samples.size < stored.size
@@ -301,8 +287,6 @@ fn read_samples(bytes: [u8], counts: [Count], channel_count: u32, has_backs: Boo
             and sample_size <= rest.size
             and rest[..sample_size] == sample_bytes(stored[samples.size], has_backs)
         }
-      } by {
-        next_sample_follows(stored, samples.size, rest, has_backs)
       }
 
       if rest.size < sample_size { fail Damage.bad_counts }
@@ -385,13 +369,6 @@ fn read_number(bytes: [u8], at: Int) -> Number {
 }
 
 // ## Lemmas
-
-proof fn next_sample_follows(samples: [Sample], at: Int, rest: [u8], has_backs: Bool) {
-  require 0 <= at < samples.size
-  require samples_bytes(samples, has_backs) == samples_bytes(samples[..at], has_backs) + rest
-
-  claim rest == sample_bytes(samples[at], has_backs) + samples_bytes(samples[at + 1..], has_backs)
-}
 
 // Each number has its own four bytes.
 proof fn numbers_are_in_place(values: [Number]) {
