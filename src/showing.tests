@@ -60,3 +60,62 @@ test "no light is lost or made up" (drawn: List<(Number, Number, Opacity)>) {
 
   expect white.is_near(1.0 - clear, 1e-9)
 }
+
+// ## A plain model, on the most extreme numbers
+
+const depths: List<Number> = [
+  -3.4e38, -1e20, -1.0, -1e-45, 0.0, 1e-45, 1e-20, 1.0, 1.0000001, 3.4e38,
+]
+
+const opacities: List<Opacity> = [0.0, 1e-45, 1e-30, 1e-12, 1e-7, 0.1, 0.5, 0.9, 0.99999994, 1.0]
+
+type Pick = Int where 0 <= it <= 9
+
+fn acts_as_point(layer: Sample) -> Bool { layer.back == layer.front or layer.opacity == 1.0 }
+
+// The opacity and color of a stretch, if only the sample at `lit` has any color.
+fn stretch(pixel: [Sample], lit: Int, near: F64, far: F64) -> (F64, F64) {
+  var density = 0.0, light = 0.0
+  for at, layer in pixel {
+    if acts_as_point(layer) or near < layer.front or far > layer.back { continue }
+    a = F64(layer.opacity)
+    d = -(-a).log1p()
+    fraction = (far - near) / (F64(layer.back) - F64(layer.front))
+    density += fraction * d
+    if at == lit {
+      light = fraction * (if a == 0.0 { 1.0 } else { d / a })
+    }
+  }
+
+  opacity = -(-density).expm1()
+  (opacity, if density == 0.0 { light } else { light * opacity / density })
+}
+
+// The pixel's color if the sample at `lit` has a color of 1, painted from far to near.
+fn painted(pixel: [Sample], lit: Int) -> F64 {
+  var cuts = (pixel.map(layer => layer.front) + pixel.map(layer => layer.back)).sorted()
+  cuts.dedup()
+
+  var total = 0.0
+  for i, cut in reverse cuts {
+    if cuts.get(i + 1) is some(next) {
+      (opacity, color) = stretch(pixel, lit, cut, next)
+      total = color + (1.0 - opacity) * total
+    }
+
+    for at, layer in reverse pixel {
+      if acts_as_point(layer) and layer.front == cut {
+        total = (if at == lit { 1.0 } else { 0.0 }) + (1.0 - F64(layer.opacity)) * total
+      }
+    }
+  }
+
+  total
+}
+
+test "extreme opacities and ranges match the model" (drawn: List<(Pick, Pick, Pick)>) {
+  pixel = Row(
+    drawn.map(((a, b, c)) => sample(depths[min(a, b)], depths[max(a, b)], opacities[c]))
+  ).samples
+  expect_shares(pixel, List.filled_by(pixel.size, lit => painted(pixel, lit)))
+}
