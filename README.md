@@ -49,7 +49,8 @@ x,y,opacity,B,G,R
 0,1,1.000000,0.000000,0.000000,0.750000
 1,1,0.000000,0.000000,0.000000,0.000000
 ```
-`showing` is how much of a layer gets through those in front of it.
+`showing` is the share of a layer's color that reaches the picture, so each flattened color is the
+sum of showing × color.
 
 ## The text
 
@@ -68,12 +69,36 @@ A smaller depth is nearer. Opacity runs from 0 to 1. There's a color value for e
 multiplied by the opacity. Coordinates are 32-bit integers, and the other numbers are 32-bit floats.
 
 A merged file has the smallest rectangle around its inputs, and all their channels, sorted by name.
-A sample gets 0 in a channel that its file lacks. Samples at the same depth go by opacity, lowest
-first, and then by color.
+A sample gets 0 in a channel that its file lacks. Samples go by front, then back, then opacity and
+then color, lowest first.
 
 The binary layout is described in src/deep_file.stet and src/row_format.stet. Empty pixels and rows
 take no room in it. `build` holds its whole image in memory, and the other commands one row of samples
 at a time.
+
+## Thick samples
+
+A DEPTH may be `FRONT:BACK`, as in `0 0 10:20 0.75 0.75`. That sample fills the range evenly, and its
+opacity and colors are those of the whole range. The back can't be nearer than the front. A sample
+with one depth is a point, and so is one whose ends round alike.
+
+- **`merge`** discards a sample just when a fully opaque one's front is strictly nearer than its own.
+  It keeps every other sample whole, even smoke that runs on behind a wall.
+- **`flatten`** cuts a pixel at every front and back, and lays the points and the stretches between
+  cuts from near to far. Points come before the stretch that starts at their depth, and a fully opaque
+  thick sample acts as a point at its front. Any other has density d = -ln(1 - opacity), and gives
+  light color × d / opacity, or its color if it's clear. A stretch adds up its fractions of those as
+  D and L, and has opacity 1 - exp(-D) and color L × opacity / D, or L if D is 0. So half of the sample
+  above has opacity 0.5 and color 0.5, and clouds in one place mix.
+- **`explain`** says that a layer is "cut off" if it's listed before the first opaque one, and its back
+  is beyond that one's front.
+
+The time to flatten or explain a pixel grows with the square of the number of samples that overlap.
+5,000 take less than a second.
+
+Only a row that has a thick sample stores backs. So older files still open, and an image with no thick
+sample has the bytes that it always had. A version from before thickness stops when it reads a thick
+row, and says that its counts don't match its samples.
 
 ## What's proved, and what's tested
 
@@ -81,22 +106,26 @@ The proofs are about commands that finish. They don't rule out a panic or runnin
 those about an input's rows suppose that nothing changes the file while it's being read.
 
 Proved:
-- **Order.** Each pixel's samples run from near to far, in any row that's built, merged or read.
+- **Order.** Each pixel's samples run from near to far, by front and then by back, in any row that's
+  built, merged or read.
 - **Merging.** A merge reads every row that any input's table lists. Each row that it makes has just
-  the inputs' samples there that no fully opaque sample in the same pixel is strictly nearer than.
-  They keep their column, depth, opacity and named colors. So the front of a pixel is never lost, and
-  smoke never discards anything.
+  the inputs' samples there that no fully opaque sample in the same pixel is strictly nearer than,
+  going by fronts. They keep their column, front, back, opacity and named colors. So the front of a
+  pixel is never lost, and smoke never discards anything.
 - **The merged header.** It has the smallest rectangle around the inputs, and just the channels that
   some input has. Any header lists each channel once, sorted by name.
 - **The order of the files** makes no difference to the merged header, or to any merged row.
 - **A row's bytes** are counts that match its samples, then those samples, and nothing more. They read
   back bit for bit. Bytes that aren't those of some row are refused, and all others are decoded.
+  A row of points has the layout from before thickness, and no thick row's bytes fit that layout.
 - **A file's rows,** whether written or read, run from top to bottom with none twice. Their samples
   are inside the rectangle, and have a value for each channel.
 - **Flattening** a pixel's samples gives the same opacity and colors, bit for bit, with or without
-  those that a merge discards.
+  those that a merge discards. The opacity depends only on the samples' opacities, in their order,
+  and not on their thickness. In a pixel with no thick sample, each is just laid over those behind it.
 - **Explaining.** Given a pixel's layers, `explain` orders them as a merge does, and judges hidden just
-  those that a merge discards. The layer that it blames is opaque and strictly nearer.
+  those that a merge discards. The layer that it blames is opaque and strictly nearer. It judges cut
+  off just the layers before the first opaque one whose backs are beyond its front.
 - **Saving.** A file is saved only after the system has said that it isn't any input that was opened
   by name. Nothing else changes a file, apart from printing that the shell sends into one.
 
@@ -105,6 +134,8 @@ Only tested:
   offsets in their places, and that good files are accepted. So it's also only tested that whole
   files merge to the same bytes in any order or in stages. Merges of files with any shapes and
   channels are compared with a plain model.
+- The colors of a pixel with thick samples, and each layer's `showing`. They're compared with plain
+  models to within 0.000001, and `showing` also on the most extreme opacities and ranges.
 - Reading and printing text, and so that `build` stores just the samples in its text.
 - That a whole dump builds the same file again, and that one that's cut at any byte, or stopped by a
   kill, a failed read or a damaged row, is refused unless it still has every sample.
@@ -116,7 +147,7 @@ Only tested:
 - That an input isn't changed by way of a link, `< FILE`, `<> FILE`, `>> FILE` or `2>> FILE`.
 - That no output mixes two versions of an input that's rewritten while it's being read, whether it's
   given by name or as standard input. A rewrite that keeps both its size and its time can't be seen.
-- That files with thousands of channels take only seconds.
+- That files with thousands of channels, or 5,000 overlapping samples in a pixel, take only seconds.
 
-Checked at run time: each input's checksums, row offsets, rectangle, channel names, counts, numbers
-and order of samples, and that its size and time haven't changed since it was opened.
+Checked at run time: each input's checksums, row offsets, rectangle, channel names, counts, numbers,
+backs and order of samples, and that its size and time haven't changed since it was opened.
