@@ -1,7 +1,12 @@
 # Notes
 
 ## Open questions
-None.
+- **What should `shift` do when rounding makes two depths tie?** Its ticket says that samples keep their
+  order, but rule 1 settles a tie by back, opacity and color, and a file in any other order is refused
+  as damaged. A wall at 1 and smoke at 1.00001, shifted by 1000, are both at 1001, where the smoke has
+  to come first. For now rule 1 wins, and just such samples change places, as they would if the dump
+  were edited and built again. So that smoke, which was hidden, now shows. Should the shift warn, or
+  refuse, instead?
 
 ## Rules that must always hold
 1. A pixel's samples run from near to far, in every file that's written or accepted. They go by front,
@@ -25,6 +30,9 @@ None.
 12. A version of the program from before thickness refuses thick samples, and never misreads them.
 13. Each flattened color is the sum of showing × color over the layers that `explain` lists, and its
     last line agrees with `flatten`.
+14. A shift changes only depths. No sample is lost or added, not even a hidden one. Samples keep their
+    order, except where rounding makes a tie that rule 1 settles the other way.
+15. A shift by 0 of a file that this program wrote gives the same bytes.
 
 ## Other rules
 - Points at exactly the same depth are layered in their stored order, and not averaged. So a point of
@@ -37,8 +45,12 @@ None.
 - A sample that's in two files counts twice, so merging smoke with itself makes it denser.
 - A front or a back has 32 bits. That's about seven digits, so a wall at 1000.00001 and smoke at
   1000.00002 tie, and `1000.00002:1000.00001` is a point.
+- A thick sample whose ends round alike after a shift becomes a point. Shifting back doesn't undo
+  any rounding.
+- A shifted depth is too large only if it rounds to infinity, of either sign. The pixel that's named
+  is the leftmost such one in the topmost such row, even if its sample is hidden.
 - A file from elsewhere that stores an empty row is accepted. Its dump builds the same samples,
-  without that row.
+  without that row. A shift keeps the row, as a merge does.
 - `build` keeps hidden samples. Only `merge` discards them, and it may be given a single file.
 - Text that has `begin` and no `end` is reported as cut short, whatever else is wrong with it. A dump
   that's cut before the end of `begin`, or is empty, is refused for having no rectangle.
