@@ -9,6 +9,8 @@ import ./explaining { Layer }
 import ./flattening
 import ./headers { Rectangle }
 import ./merging
+import ./numbers { Number }
+import ./shifting
 import ./text_format { Image }
 
 // Reads standard input if there's no `source`.
@@ -68,6 +70,13 @@ fn open_all(inputs: [Path]) -> List<Reader> {
   claim every deep_file.open(path) returned _ { inputs.has(path) }
 
   inputs.map(path => deep_file.open(path))
+}
+
+// Holds only one row of samples in memory at a time.
+pub fn shift(input: Path, offset: Number, out: Path) {
+  refuse_to_overwrite([input], out)
+  reader = deep_file.open(input)
+  save(out, add => shifting.write(reader, offset, add))
 }
 
 // Explains a pixel of one file, or of the image that several would merge into.

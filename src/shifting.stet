@@ -1,4 +1,6 @@
 // Moves an image nearer or farther, a row at a time.
+import io
+import ./deep_file { Reader }
 import ./numbers { Number }
 import ./rows { Row, Sample }
 
@@ -9,6 +11,11 @@ pub TooLarge is Shown {
   fn text(self) -> LogLine {
     "the pixel ({@x}, {@y}) would have a depth that's too large for a 32-bit float"
   }
+}
+
+// Passes the shifted file to `add`.
+pub fn write(reader: Reader, offset: Number, add: fn([u8]) fails io.Error) {
+  deep_file.write(reader.header, reader.ys(), add, y => shift_row(reader.row(y), y, offset))
 }
 
 // Adds the offset to every front and back in row y.
