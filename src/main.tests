@@ -543,6 +543,31 @@ test "depths that a shift rounds together are stored as a build would store them
   })
 }
 
+test "a shift won't overwrite its input, which has to be a deep file" with scenarios {
+  with_tool(() => {
+    before = all_files()
+    expect run_command("shift smoke.deep --by 1 -o ./smoke.deep")
+      == refused("\"./smoke.deep\": the output can't be one of the inputs")
+    expect run_command("shift smoke.txt --by 1 -o far")
+      == refused("\"smoke.txt\": not a deep pixel file")
+    expect run_command("shift x --by 1 -o far") == refused("\"x\": no such file or folder")
+    expect all_files() == before
+  })
+}
+
+test "whatever fails, a shift leaves the old file or the new one" with scenarios {
+  with_tool(() => {
+    check_all_or_nothing("shift actor.deep --by 1 -o smoke.deep", reads: ["dump smoke.deep"])
+  })
+}
+
+test "a shift beside another command acts as if one ran after the other" with scenarios {
+  other = each("build smoke.txt -o actor.deep", "shift smoke.deep --by 2 -o shot.deep")
+  with_tool(() => {
+    check_concurrent("shift actor.deep --by 1 -o shot.deep", other, reads: ["dump shot.deep"])
+  })
+}
+
 test "the help lists shift and its offset" with scenarios {
   with_tool(() => {
     expect run_command("--help").stdout.contains("shift FILE")
@@ -570,8 +595,15 @@ test "a table that takes several writes is saved all or nothing too" with scenar
   })
 }
 
+const saving_commands = [
+  "build smoke.txt",
+  "merge smoke.deep actor.deep",
+  "shift actor.deep --by 1",
+  "flatten actor.deep",
+]
+
 test "a full disk is reported, and leaves every file as it was" with scenarios {
-  command = each("build smoke.txt", "merge smoke.deep actor.deep", "flatten actor.deep")
+  command = each(saving_commands)
   with_tool(() => {
     if each(true, false) { write_file("shot", "an old output") }
     main_host().edit_disk(disk => { disk.free_bytes = 20 })
@@ -582,8 +614,7 @@ test "a full disk is reported, and leaves every file as it was" with scenarios {
 }
 
 test "a command that's asked to stop does so, and leaves no unfinished file" with scenarios {
-  command =
-    each("build smoke.txt", "merge smoke.deep actor.deep", "flatten actor.deep") + " -o shot"
+  command = "{each(saving_commands)} -o shot"
   signal: unix.SignalKind = each(:int, :term, :hup)
   with_tool(() => {
     expect run_command(command) == CommandResult {}
@@ -618,6 +649,7 @@ fn damage_row(path: Str, index: Int) {
 test "damage in the last row stops a command, and leaves every file as it was" with scenarios {
   command = each(
     "merge smoke.deep actor.deep -o shot",
+    "shift actor.deep --by 1 -o shot",
     "flatten actor.deep -o shot",
     "flatten actor.deep --skip-empty -o shot",
     "explain 0 1 smoke.deep actor.deep",
@@ -763,6 +795,7 @@ test "a command uses one take of a rewritten input, or says that it changed" wit
     "build in -o out",
     "merge in -o out",
     "merge smoke.deep in -o out",
+    "shift in --by 1 -o out",
     "flatten in -o out",
     "flatten in --skip-empty",
     "dump in",

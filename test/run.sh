@@ -45,6 +45,7 @@ ln -s wall.deep soft.deep
 ln wall.deep hard.deep
 for output in soft.deep hard.deep; do
   expect_exit 1 "$PROGRAM" merge wall.deep -o $output
+  expect_exit 1 "$PROGRAM" shift wall.deep --by 1 -o $output
   expect_exit 1 "$PROGRAM" flatten wall.deep -o $output
 done
 
@@ -73,7 +74,8 @@ done
 
 # No stream carries anything into an input, whether the command would succeed or has a complaint.
 for command in 'build in -o new' 'build - -o new < in' 'merge in -o new' 'merge missing in -o new' \
-    'explain 0 0 in' 'explain 9 9 wall.deep in' 'flatten in' 'flatten in -o new' 'dump in'; do
+    'explain 0 0 in' 'explain 9 9 wall.deep in' 'flatten in' 'flatten in -o new' 'dump in' \
+    'shift in --by 1 -o new'; do
   for input in wall.deep wall.txt; do
     cp $input in
     for streams in '>> in' '1<> in'; do
