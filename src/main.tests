@@ -8,6 +8,8 @@ import server/scenarios {
   CommandResult, main_host, check_all_or_nothing, check_concurrent, read_file, read_file_bytes,
   run_command, start_command, write_file,
 }
+import ./headers
+import ./rows
 
 const smoke = """
   rectangle 0 0 1 0
@@ -499,6 +501,20 @@ test "a shift by 0 gives the same bytes" with scenarios {
   })
 }
 
+// Only a file from elsewhere has an empty row, but a merge of one is a file that this program
+// wrote.
+test "a shift by 0 keeps an empty row, as a merge does" with scenarios {
+  header = headers.Header(headers.Rectangle { left: 0, top: 0, right: 0, bottom: 0 }, [])
+  var contents = List<u8>()
+  deep_file.write(header, [0], piece => contents.extend(piece), _ => rows.Row([]))
+  with_tool(() => {
+    write_file("foreign", contents)
+    expect run_command("merge foreign -o merged") == CommandResult {}
+    expect run_command("shift merged --by 0 -o same") == CommandResult {}
+    expect read_file_bytes("merged") == contents and read_file_bytes("same") == contents
+  })
+}
+
 // The offset rounds to 1, which makes the sum a half. Unrounded, it would give 16777218.
 test "an offset is rounded before it's added" with scenarios {
   with_misplaced_smoke(() => {
@@ -911,12 +927,14 @@ fn line_text(line: Line, channels: [Int]) -> Text {
 
 fn names_text(channels: [Int]) -> Text { channels.map(i => " {channel_names[i]}").join("") }
 
+fn Element.text(self) -> Text { @text_with(@lines()) }
+
 // The channels are listed backward, to see that they're matched by name.
-fn Element.text(self) -> Text {
+fn Element.text_with(self, lines: [Line]) -> Text {
   channels = [2, 1, 0].filter(i => @has_channel[i])
   edges_of([self]).line()
     + "channels{names_text(channels)}\n"
-    + @lines().map(line => line_text(line, channels)).join("")
+    + lines.map(line => line_text(line, channels)).join("")
 }
 
 fn channels_of(elements: [Element]) -> List<Int> {
@@ -961,6 +979,21 @@ test "a merge matches the model, in any order and in stages" (drawn: [Element; 3
       expect run_command("merge {inputs} -o again") == CommandResult {}
       expect read_file_bytes("again") == read_file_bytes("shot")
     }
+  })
+}
+
+// Beyond 16777216 only even numbers are floats, so the large offsets make ties and thin out ranges.
+test "a shift gives the bytes of building with each depth moved" (element: Element) with scenarios {
+  offset = each(0, -1, 16_777_216, -16_777_218)
+  lines = element.lines().map(((x, y, (front, back), halves, color)) => {
+    (x, y, (front + offset, back + offset), halves, color)
+  })
+
+  with_tool(() => {
+    expect run_command("build - -o a", input: element.text()) == CommandResult {}
+    expect run_command("build - -o moved", input: element.text_with(lines)) == CommandResult {}
+    expect run_command("shift a --by {offset} -o shifted") == CommandResult {}
+    expect read_file_bytes("shifted") == read_file_bytes("moved")
   })
 }
 

@@ -67,3 +67,14 @@ test "a sum that rounds back to the largest float isn't too large" {
   expect after_shift([point(3.4028235e38)], 1.0141204e31) == [point(3.4028235e38)]
   expect after_shift([point(3.4028235e38)], 1.0141205e31) fails TooLarge { x: 0, y: 7 }
 }
+
+// 64 bits are so many more than 32 that rounding to them first can't change the nearest sum.
+test "any sum is the nearest float, or is too large" (drawn: Number, offset: Number) {
+  depth: Number = each(drawn, 3.4028235e38, -3.4028235e38)
+  sum = F64(depth) + F64(offset)
+  if sum.abs() < F64(F32.max_value()) + F64(2).powi(103) {
+    expect after_shift([point(depth)], offset)[0].front.bits() == F32(sum).bits()
+  } else {
+    expect after_shift([point(depth)], offset) fails TooLarge { x: 0, y: 7 }
+  }
+}

@@ -21,6 +21,8 @@ done
 cmp crowd.deep built.deep
 "$PROGRAM" merge crowd.deep -o merged.deep
 cmp crowd.deep merged.deep
+"$PROGRAM" shift crowd.deep --by 0 -o shifted.deep
+cmp crowd.deep shifted.deep
 "$PROGRAM" flatten crowd.deep -o /dev/null
 "$PROGRAM" explain 0 14 crowd.deep agent*.deep > explained
 grep -qF 'agent7.9 1.000000, agent70.0 0.000000' explained

@@ -33,11 +33,18 @@ expect_equal smoke "$(grep -c ',0.750000,0.000000,0.750000,0.375000$' shot.csv)"
 "$PROGRAM" dump shot.deep | "$PROGRAM" build - -o swapped.deep
 cmp shot.deep swapped.deep
 
+# These sums are exact, so a shift back undoes them.
+"$PROGRAM" shift smoke.deep --by -4 -o near.deep
+expect_equal shifted "$("$PROGRAM" dump near.deep | grep -cE ' (-2|4) 0.5 0.5 0.25$')" $((4 * half))
+"$PROGRAM" shift near.deep --by 4 -o back.deep
+cmp smoke.deep back.deep
+
 # Damage in the last row is found after nearly all of the output has been written. None of it stays.
 size=$(wc -c < shot.deep)
 printf 'x' | dd of=shot.deep bs=1 seek=$((size - 8 - 4 - 1080 * 12 - 8)) conv=notrunc 2> /dev/null
 before=$(cksum shot.csv shot.deep swapped.deep; ls -A)
-for command in 'flatten shot.deep -o shot.csv' 'merge shot.deep -o swapped.deep'; do
+for command in 'flatten shot.deep -o shot.csv' 'merge shot.deep -o swapped.deep' \
+    'shift shot.deep --by 1 -o swapped.deep'; do
   expect_equal "$command" "$("$PROGRAM" $command 2>&1 || echo "exit $?")" \
     'deepmerge: "shot.deep": row 1079 is damaged: its checksum is wrong
 exit 1'

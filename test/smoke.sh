@@ -39,3 +39,7 @@ expect_equal dense "$("$PROGRAM" explain 1 0 smoke.deep | tail -n 1)" \
 expect_equal kept "$(grep -c : shot.txt)" 20000
 "$PROGRAM" build shot.txt -o again.deep
 cmp shot.deep again.deep
+
+# So far away, each cloud rounds to a point, and all the depths in a pixel tie.
+"$PROGRAM" shift shot.deep --by 1e30 -o far.deep
+expect_equal points "$("$PROGRAM" dump far.deep | grep -c '^. . 1e+30 ')" 20001
