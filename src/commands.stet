@@ -74,6 +74,10 @@ fn open_all(inputs: [Path]) -> List<Reader> {
 
 // Holds only one row of samples in memory at a time.
 pub fn shift(input: Path, offset: Number, out: Path) {
+  // The input is shifted by this offset, with all the rows in its table.
+  claim if succeeds { shifting.write returned _ }
+  claim before shifting.write(reader, by, _) { are_readers_of([input], [reader]) and by == offset }
+
   refuse_to_overwrite([input], out)
   reader = deep_file.open(input)
   save(out, add => shifting.write(reader, offset, add))

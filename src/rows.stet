@@ -35,6 +35,8 @@ pub proof fn runs_from_near_to_far(row: Row, earlier: Int, later: Int) {
   claim if first.x == second.x and first.front == second.front { first.back <= second.back }
 }
 
+pub spec fn are_in_order(samples: [Sample]) -> Bool { samples.sorted(comes_before) }
+
 // Puts the samples in order, and keeps them all.
 pub fn Row.new(take samples: List<Sample>) -> Row {
   claim is_permutation(result.samples, old samples)
@@ -114,14 +116,20 @@ pub proof fn arrival_order_is_ignored(a: List<Sample>, b: List<Sample>) {
 
   claim identical(merge(a), merge(b))
 
-  spec sorted = Row(b).samples
-  prove every i in 1..sorted.size {
-    comes_before(sorted[i - 1], sorted[i]) or identical(sorted[i - 1], sorted[i])
-  } by {
-    only_identical_samples_tie(sorted[i - 1], sorted[i])
+  one_order(Row(a).samples, Row(b).samples)
+}
+
+// Samples have only one order that's right.
+pub proof fn one_order(a: [Sample], b: [Sample]) {
+  require is_permutation(a, b), are_in_order(a), are_in_order(b)
+
+  claim identical(a, b)
+
+  prove every i in 1..b.size { comes_before(b[i - 1], b[i]) or identical(b[i - 1], b[i]) } by {
+    only_identical_samples_tie(b[i - 1], b[i])
   }
 
-  permutation_sorted(Row(a).samples, sorted, comes_before)
+  permutation_sorted(a, b, comes_before)
 }
 
 proof fn only_identical_samples_tie(a: Sample, b: Sample) {
