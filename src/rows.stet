@@ -129,7 +129,7 @@ pub proof fn one_order(a: [Sample], b: [Sample]) {
     only_identical_samples_tie(b[i - 1], b[i])
   }
 
-  permutation_sorted(a, b, comes_before)
+  permutation_sorted(a, b, comes_before)  // With no real ties, a sort has just one outcome.
 }
 
 proof fn only_identical_samples_tie(a: Sample, b: Sample) {

@@ -60,19 +60,14 @@ fn shift_row(row: Row, y: i32, offset: Number) -> Row {
   })
 
   prove identical(samples, in_place)
-  prove if offset == 0.0 { identical(samples, row.samples) }
+  prove if offset == 0.0 {
+    identical(samples, row.samples) and makes_no_tie(row, offset)
+  }
 
   // Rounding can make depths tie, and a row has to settle ties by the samples' other fields.
   shifted = Row(samples)
   prove if makes_no_tie(row, offset) { identical(shifted.samples, in_place) } by {
-    prove every at in 1..in_place.size { not (in_place[at] < in_place[at - 1]) } by {
-      stay_in_order(row.samples[at - 1], row.samples[at], offset)
-    }
-
-    rows.one_order(shifted.samples, in_place)
-  }
-
-  prove if offset == 0.0 { identical(shifted.samples, in_place) } by {
+    stays_in_order(row, offset)
     rows.one_order(shifted.samples, in_place)
   }
 
@@ -104,9 +99,11 @@ spec fn moved(sample: Sample, offset: Number) -> Sample {
   Sample { ..sample, front: sample.front + offset, back: sample.back + offset }
 }
 
-// The depths that put each sample before the next one in its pixel still differ after the shift.
+// The depths that put one sample before another in its pixel still differ after the shift.
 spec fn makes_no_tie(row: Row, offset: Number) -> Bool {
-  every at in 1..row.samples.size { stay_apart(row.samples[at - 1], row.samples[at], offset) }
+  every later in 0..row.samples.size {
+    every earlier in 0..later { stay_apart(row.samples[earlier], row.samples[later], offset) }
+  }
 }
 
 spec fn stay_apart(a: Sample, b: Sample, offset: Number) -> Bool {
@@ -115,7 +112,20 @@ spec fn stay_apart(a: Sample, b: Sample, offset: Number) -> Bool {
   a.back == b.back or a.back + offset != b.back + offset
 }
 
-proof fn stay_in_order(a: Sample, b: Sample, offset: Number) {
+proof fn stays_in_order(row: Row, offset: Number) {
+  require makes_no_tie(row, offset), every sample in row.samples { can_move(sample, offset) }
+
+  spec in_place = row.samples.map(sample => moved(sample, offset))
+  claim rows.are_in_order(in_place)
+
+  prove every later in 0..in_place.size {
+    every earlier in 0..later { not (in_place[later] < in_place[earlier]) }
+  } by {
+    pair_stays_in_order(row.samples[earlier], row.samples[later], offset)
+  }
+}
+
+proof fn pair_stays_in_order(a: Sample, b: Sample, offset: Number) {
   require not (b < a), can_move(a, offset), can_move(b, offset), stay_apart(a, b, offset)
 
   claim not (moved(b, offset) < moved(a, offset))
