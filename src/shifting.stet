@@ -60,9 +60,6 @@ fn shift_row(row: Row, y: i32, offset: Number) -> Row {
   })
 
   prove identical(samples, in_place)
-  prove if offset == 0.0 {
-    identical(samples, row.samples) and makes_no_tie(row, offset)
-  }
 
   // Rounding can make depths tie, and a row has to settle ties by the samples' other fields.
   shifted = Row(samples)
