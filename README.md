@@ -9,6 +9,7 @@ Build it with `stet release -o out/deepmerge`, and put out/ on your PATH.
 |-|-|
 | `build TEXT -o FILE` | Makes a deep file from text. `-` reads standard input. |
 | `merge FILE... -o FILE` | Combines files, and discards the samples behind opaque ones. |
+| `shift FILE --by OFFSET -o FILE` | Copies a file, with every depth moved nearer or farther. |
 | `explain X Y FILE...` | Lists a pixel's layers in one file or several, and says which are hidden. |
 | `flatten FILE [-o CSV] [--skip-empty]` | Exports each pixel's final opacity and color. |
 | `dump FILE` | Prints a deep file as text that `build` reads. |
@@ -100,6 +101,17 @@ Only a row that has a thick sample stores backs. So older files still open, and 
 sample has the bytes that it always had. A version from before thickness stops when it reads a thick
 row, and says that its counts don't match its samples.
 
+## Moving a file
+
+`shift` adds OFFSET to every front and back. So `--by 2.5` turns `10:20` into `12.5:22.5`, and
+`--by -10` turns it into `0:10`. OFFSET is read as a point's depth is, and each sum is rounded to the
+nearest 32-bit float, with halves going to the even one. If a sum is too large, the command exits with
+1, names the first such pixel and leaves the output as it was.
+
+Only depths change, and hidden samples are kept. But **rounding can make close depths equal.** A thin
+sample may then become a point, and samples that now tie are ordered like any others: by back, then
+opacity and then color. So smoke that was just behind a wall may end up level with it, and show.
+
 ## What's proved, and what's tested
 
 The proofs are about commands that finish. They don't rule out a panic or running out of memory, and
@@ -107,7 +119,7 @@ those about an input's rows suppose that nothing changes the file while it's bei
 
 Proved:
 - **Order.** Each pixel's samples run from near to far, by front and then by back, in any row that's
-  built, merged or read.
+  built, merged, shifted or read.
 - **Merging.** A merge reads every row that any input's table lists. Each row that it makes has just
   the inputs' samples there that no fully opaque sample in the same pixel is strictly nearer than,
   going by fronts. They keep their column, front, back, opacity and named colors. So the front of a
@@ -115,6 +127,11 @@ Proved:
 - **The merged header.** It has the smallest rectangle around the inputs, and just the channels that
   some input has. Any header lists each channel once, sorted by name.
 - **The order of the files** makes no difference to the merged header, or to any merged row.
+- **Shifting.** A shift passes on its input's header and list of rows unchanged. Each row that it makes
+  has just the input's samples there, with the offset added to each front and back, and with the same
+  column, opacity and colors. They're in the same order, unless rounding makes a new tie in that row.
+  A row can't be shifted just when a sum is too large, and the leftmost such column is blamed. A shift
+  by 0 changes no bit of a row.
 - **A row's bytes** are counts that match its samples, then those samples, and nothing more. They read
   back bit for bit. Bytes that aren't those of some row are refused, and all others are decoded.
   A row of points has the layout from before thickness, and no thick row's bytes fit that layout.
@@ -134,6 +151,9 @@ Only tested:
   offsets in their places, and that good files are accepted. So it's also only tested that whole
   files merge to the same bytes in any order or in stages. Merges of files with any shapes and
   channels are compared with a plain model.
+- Reading a shift's offset, that the pixel it names is in the topmost row that fails, and that a shift
+  by 0 gives a whole file the same bytes. Shifts are compared with building from text whose depths
+  were moved, and their rounding with 64-bit sums.
 - The colors of a pixel with thick samples, and each layer's `showing`. They're compared with plain
   models to within 0.000001, and `showing` also on the most extreme opacities and ranges.
 - Reading and printing text, and so that `build` stores just the samples in its text.
@@ -141,8 +161,8 @@ Only tested:
   kill, a failed read or a damaged row, is refused unless it still has every sample.
 - Splitting a row into pixels for `flatten`, gathering a pixel's layers for `explain`, and all that
   those two print. Both are compared with the model, on every pixel.
-- That a kill, a power cut, a failing or full disk, or a damaged row during `build`, `merge` or
-  `flatten -o` leaves the old output or the new one.
+- That a kill, a power cut, a failing or full disk, or a damaged row during `build`, `merge`, `shift`
+  or `flatten -o` leaves the old output or the new one.
 - That Ctrl-C, SIGTERM or SIGHUP leaves no unfinished file.
 - That an input isn't changed by way of a link, `< FILE`, `<> FILE`, `>> FILE` or `2>> FILE`.
 - That no output mixes two versions of an input that's rewritten while it's being read, whether it's
