@@ -114,37 +114,39 @@ opacity and then color. So smoke that was just behind a wall may end up level wi
 
 ## What's proved, and what's tested
 
-The proofs are about commands that finish. They don't rule out a panic or running out of memory, and
-those about an input's rows suppose that nothing changes the file while it's being read.
+The proofs cover what's done to a row or a pixel once it's in hand. Getting the files and the offset
+from the command line, reading a header, putting the rows into a file and printing are only tested.
+The proofs don't rule out a panic or running out of memory, and they suppose that no input changes
+while it's being read.
 
 Proved:
 - **Order.** Each pixel's samples run from near to far, by front and then by back, in any row that's
   built, merged, shifted or read.
-- **Merging.** A merge reads every row that any input's table lists. Each row that it makes has just
-  the inputs' samples there that no fully opaque sample in the same pixel is strictly nearer than,
-  going by fronts. They keep their column, front, back, opacity and named colors. So the front of a
-  pixel is never lost, and smoke never discards anything.
-- **The merged header.** It has the smallest rectangle around the inputs, and just the channels that
-  some input has. Any header lists each channel once, sorted by name.
+- **Merging.** A merge reads every row of every input. It discards a sample just when a fully opaque
+  one in the same pixel has a strictly nearer front. It adds none, and the rest keep their pixel,
+  front, back, opacity and named colors. So the nearest sample is never lost, and smoke never discards
+  anything.
+- **The merged header** has the smallest rectangle around the inputs, and just the channels that some
+  input has. Any header lists each channel once, sorted by name.
 - **The order of the files** makes no difference to the merged header, or to any merged row.
-- **Shifting.** A shift passes on its input's header and list of rows unchanged. Each row that it makes
-  has just the input's samples there, with the offset added to each front and back, and with the same
-  column, opacity and colors. They're in the same order, unless rounding makes a new tie in that row.
-  A row can't be shifted just when a sum is too large, and the leftmost such column is blamed. A shift
-  by 0 changes no bit of a row.
+- **Shifting** adds the offset to every front and back. No sample is lost or added, and each keeps its
+  pixel, opacity and colors. The rectangle and the channels stay the same. A row's samples keep their
+  order, unless rounding makes two of its depths equal. A shift by 0 changes no bit of a row.
+- **A shift's limit.** A row with a sum that's too large is refused, at its leftmost such pixel. Any
+  other row can be shifted.
 - **A row's bytes** are counts that match its samples, then those samples, and nothing more. They read
-  back bit for bit. Bytes that aren't those of some row are refused, and all others are decoded.
-  A row of points has the layout from before thickness, and no thick row's bytes fit that layout.
+  back bit for bit, and any other bytes are refused. A row of points is stored as it was before samples
+  could be thick, and a thick row can't be mistaken for one.
 - **A file's rows,** whether written or read, run from top to bottom with none twice. Their samples
   are inside the rectangle, and have a value for each channel.
-- **Flattening** a pixel's samples gives the same opacity and colors, bit for bit, with or without
-  those that a merge discards. The opacity depends only on the samples' opacities, in their order,
-  and not on their thickness. In a pixel with no thick sample, each is just laid over those behind it.
-- **Explaining.** Given a pixel's layers, `explain` orders them as a merge does, and judges hidden just
-  those that a merge discards. The layer that it blames is opaque and strictly nearer. It judges cut
-  off just the layers before the first opaque one whose backs are beyond its front.
-- **Saving.** A file is saved only after the system has said that it isn't any input that was opened
-  by name. Nothing else changes a file, apart from printing that the shell sends into one.
+- **Flattening** gives a pixel the same opacity and colors, bit for bit, with or without the samples
+  that a merge discards. Its opacity comes only from its samples' opacities, taken in order. If no
+  sample is thick, its colors are those of laying each over the ones behind it.
+- **Explaining** puts a pixel's layers in the order that a merge does. A layer is "hidden" just when a
+  merge discards it, and the layer that's said to hide it is opaque and strictly nearer. A layer is
+  "cut off" just when it comes before the first opaque one, and its back is beyond that one's front.
+- **Saving.** Before a file is saved, the system has said that it isn't any of the inputs that were
+  given by name. Only a save changes files, unless the shell sends what's printed into one.
 
 Only tested:
 - The file around the rows: the header's bytes, the checksums, writing each row and the table of
