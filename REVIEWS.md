@@ -79,3 +79,83 @@ These are as you settled them, and can still hurt:
   `shift` and `flatten` of an ordinary frame, and signals that were set to be ignored, as by `nohup`.
 - A full frame of 6 million samples, 500,000 samples in one pixel, and a merge of 3,000 files. No
   command that read them took over 2 s, and a shift was no slower or larger than a merge.
+
+## 2027-01-08, again, of d1ad672
+
+The code is as it was for the review above, so this one looked elsewhere. Two more bugs. Neither loses
+a sample or gives a wrong color.
+
+### Bugs
+
+**3. Beside a file with thousands of channels, `explain` and `merge` spend gigabytes on samples that
+they don't use, and can run out of memory.** The crowd here has as many channels as the one in
+test/channels.sh, and a single sample. The smoke is 20 rows of a frame, with 100 points in each pixel.
+
+```sh
+frame() { awk -v n=$1 -v depth=$2 -v a=$3 'BEGIN { print "rectangle 0 0 1919 19\nchannels R"
+  for (y = 0; y < 20; y++) for (x = 0; x < 1920; x++) for (i = 0; i < n; i++)
+    print x, y, depth + i, a, a }'; }
+frame 100 0 0.001 | deepmerge build - -o smoke.deep    # 46 MB
+frame 1 -1 1 | deepmerge build - -o wall.deep          # It hides all the other samples.
+awk 'BEGIN { printf "rectangle 0 0 0 0\nchannels"
+  for (c = 0; c < 10000; c++) { printf " c%d", c; color = color " 1" }
+  print "\n0 0 5 1" color }' | deepmerge build - -o crowd.deep    # 99 KB
+
+deepmerge explain 0 0 smoke.deep crowd.deep > layers             # Each of these needs 8 GB.
+deepmerge merge smoke.deep wall.deep crowd.deep -o once.deep
+```
+- Right: each needs about as much time and memory as what it reads and writes. test/channels.sh gives
+  that as the rule for time, and README.md says that files with thousands of channels take only
+  seconds. With the smoke cut down to that pixel's column, `explain` prints the same bytes in 0.1 s and
+  59 MB. Merging the smoke and the wall first, and then the crowd, writes the same bytes in 3 s and
+  220 MB.
+- Seen: `explain` takes 12 s and 7.5 GB to list 101 layers. `merge` takes 46 s and 7.7 GB for the 20
+  rows. Under `ulimit -v 4000000`, both die with "stopped: Memory", a stack trace and exit 102. The
+  merge then leaves its `.NAME.….saving~`, against rule 6.
+- Bug 1 isn't only `flatten`'s. Under `timeout 1`, this merge runs for 5 s more, and leaves its copy.
+
+**4. If two saves to one output are killed, one unfinished copy stays for good.**
+
+```sh
+printf 'rectangle 0 0 99999 99999\nchannels\n' | deepmerge build - -o vast.deep
+for n in 1 2; do timeout -s KILL 1 deepmerge flatten vast.deep -o t.csv & done; wait
+deepmerge flatten vast.deep --skip-empty -o t.csv
+ls -Al
+```
+- Right: just t.csv and vast.deep. NOTES.md says that after SIGKILL the copy stays "until the output
+  is next saved". A render farm that starts a job twice, and then kills it, would meet this.
+- Seen: `.t.csv.…-2.saving~`, of 530 MB, is still there, and is after four more saves. Three killed
+  shifts left two such files. `stet doc io.save` allows for this, but NOTES.md doesn't.
+
+### For the owner to decide
+
+- **Should a file that's half of one take and half of another be refused?** Build two takes of three
+  rows, with one sample in each row and the same middle row. Copy the first 70 bytes of one over the
+  other, as an interrupted `dd conv=notrunc` would. `flatten` prints the new top row and the old bottom
+  one, with exit 0. Rule 7 only sees a change during the read. A file in which two rows of one size
+  have changed places is accepted too.
+- **Should a `#` inside a word start a comment?** Older Windows programs print infinity and NaN as
+  `1.#INF`, `1.#QNAN` and `-1.#IND00`. As a line's last color, those are built as 1, 1 and -1, though
+  NOTES.md says that NaN and infinity are refused. `channels R#G B` is read as just R.
+- **Should a lone carriage return end a comment?** In text with mixed line endings, the samples that
+  follow a comment and a lone CR are dropped up to the next LF, with exit 0, even between the marks.
+- **Should other signals remove the unfinished copy?** SIGQUIT, SIGUSR1 and SIGXCPU each leave it.
+  NOTES.md names only SIGKILL and a power cut as doing so.
+- **Should an option that's given twice be refused?** `--by 1 --by 2` shifts by 2, and `-o a -o b`
+  writes only b, with no message.
+
+### What I tried, and found right
+
+- Rules 11 and 12, against a build of 058e937, from before thickness. On 4 million points, `build`,
+  `merge`, `flatten`, `dump` and `explain` gave the same bytes, and the first four took about the same
+  time. The old program refused a thick row in each command that reads one.
+- A deep file of 4.9 GB through `shift`, `merge`, `flatten` and `explain`, in under 30 MB of memory,
+  and 4.4 GB of text through a pipe. Also 2 million rows, 300,000 channels, and 5,000 inputs under a
+  soft limit of 1,024 open files. A merge's time does grow as its files × its rows, but it was slow
+  only with 5,000 files and 2 million rows together, which I stopped after 100 s.
+- 100,000 numbers of hundreds of digits, each on or beside the midpoint of two floats, against exact
+  fractions. Each was rounded, dumped and flattened rightly.
+- Text with byte order marks, UTF-16, invalid UTF-8, NULs, no-break spaces and terminal escapes, and one
+  dump inside another. Deep files that were joined, padded, or zeroed from any byte on.
+- Outputs that reach the input by `..`, a linked folder, a dangling link or a descriptor. Names of 255
+  bytes, 40 saves at once in one folder, and an output's folder renamed or removed during a save.
