@@ -118,6 +118,20 @@ test "a sample after `end` is refused, and so is an `end` with no `begin`" with 
   })
 }
 
+test "a lone carriage return ends a comment" with scenarios {
+  with_tool(() => {
+    start = "begin\nrectangle 0 0 1 0\nchannels R\n"
+    text = start + "# take 3\r0 0 5 1 0.5\r1 0 5 1 0.25\nend\n"
+    expect run_command("build - -o a.deep", input: text) == CommandResult {}
+    expect run_command("dump a.deep")
+      == printed(start + "# x y depth opacity R\n0 0 5 1 0.5\n1 0 5 1 0.25\nend")
+
+    late = "begin\nrectangle 0 0 0 0\nchannels R\nend # done\r0 0 5 1 0.5\n"
+    expect run_command("build - -o c.deep", input: late)
+      == refused("line 5: only comments may come after `end`")
+  })
+}
+
 test "a mistake in the text leaves the old file alone" with scenarios {
   with_tool(() => {
     before = read_file_bytes("smoke.deep")
