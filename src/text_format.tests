@@ -151,3 +151,59 @@ test "mistakes in a range" {
   expect complaint(with_depth("-10:-20"))
     == "line 3: \"-10:-20\" has a back that's nearer than its front"
 }
+
+// ## Lines and comments
+
+table Ending | characters: Str {
+  lf         | "\n"
+  cr_lf      | "\r\n"
+  cr         | "\r"
+}
+
+// Some programs end a line at these too.
+table Lookalike       | characters: Str {
+  nul                 | "\u{0}"
+  vertical_tab        | "\u{b}"
+  form_feed           | "\u{c}"
+  record_separator    | "\u{1e}"
+  next_line           | "\u{85}"
+  line_separator      | "\u{2028}"
+  paragraph_separator | "\u{2029}"
+}
+
+// A line that may have a sample of this red, and may have a comment.
+data DrawnLine { red: Number?, comment: (Text, Lookalike)?, ending: Ending }
+
+// These lines come after a rectangle and channels, which have a line each.
+fn text_of(header_endings: [Ending; 2], lines: [DrawnLine]) -> Text {
+  var text = "rectangle 0 0 0 0{header_endings[0].characters}"
+  text += "channels R{header_endings[1].characters}"
+  for line in lines {
+    if line.red is some(red) { text += "0 0 5 1 {red} " }
+    if line.comment is some((remark, lookalike)) {
+      text += "#{remark.replace("\r", "").replace("\n", "")}{lookalike.characters}0 0 9 1 1"
+    }
+
+    if text.ends_with("\r") and line.ending == :lf { text += " " }  // Or they'd be one ending.
+    text += line.ending.characters
+  }
+
+  text
+}
+
+test "just the sample lines are stored, however each line ends" (
+  header_endings: [Ending; 2],
+  lines: List<DrawnLine>,
+) {
+  text = text_of(header_endings, lines)
+  image = parse(if each(true, false) { text[..] } else { text.trim_end() })
+  reds = lines.filter_map(line => line.red).sorted_by(red => red)
+  expect image.rows.flat_map(((_, row)) => row.samples)
+    == reds.map(red => Sample { x: 0, front: 5.0, back: 5.0, opacity: 1.0, color: [red] })
+}
+
+test "each line ending counts once" (header_endings: [Ending; 2], lines: List<DrawnLine>) {
+  text = text_of(header_endings, lines)
+  expect complaint(text + "0 0 5 1 far").starts_with("line {lines.size + 3}: \"far\" isn't")
+  expect complaint("begin\n" + text).starts_with("line {lines.size + 4}: the text was cut short")
+}
