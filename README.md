@@ -66,6 +66,9 @@ has printed every row. `build` refuses text that has `begin` and no `end` as cut
 output as it was. **A cut in text with neither mark can't be seen,** so whatever is left of it may be
 built. Blank lines and comments may go anywhere, but nothing else may follow `end`.
 
+A line, and any comment on it, ends at LF, CR LF or a lone CR, and nowhere else. Each counts once in
+line numbers.
+
 A smaller depth is nearer. Opacity runs from 0 to 1. There's a color value for each channel, already
 multiplied by the opacity. Coordinates are 32-bit integers, and the other numbers are 32-bit floats.
 

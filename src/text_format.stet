@@ -64,8 +64,23 @@ fn message(problem: Problem) -> LogLine {
 
 // Reads an image, and puts its channels and samples in order. Hidden samples are kept.
 pub fn parse(text: Str) -> Image {
-  var lines = Lines { all: text.trim_prefix("\u{feff}").lines() }
+  // A tool may have added a byte order mark to text that already had one.
+  var lines = Lines { all: lines_of(text.trim_prefix("\u{feff}").trim_prefix("\u{feff}")) }
   parse_lines(edit lines) catch problem { fail Mistake { line_number: lines.number, problem } }
+}
+
+const line_breaks = ascii_set("\r\n")
+
+// A line ends at LF, CR LF or a lone CR. `Str.lines` doesn't end one at a lone CR.
+fn lines_of(text: Str) -> List<Str> {
+  var lines = List<Str>(), rest = text
+  while not rest.is_empty() {
+    end = rest.find_in(line_breaks) else rest.size
+    lines.push(rest[..end])
+    rest = rest[end..].trim_prefix("\r").trim_prefix("\n")
+  }
+
+  lines
 }
 
 type Lines { all: List<Str>, number: Size = 0 }

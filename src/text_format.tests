@@ -207,3 +207,7 @@ test "each line ending counts once" (header_endings: [Ending; 2], lines: List<Dr
   expect complaint(text + "0 0 5 1 far").starts_with("line {lines.size + 3}: \"far\" isn't")
   expect complaint("begin\n" + text).starts_with("line {lines.size + 4}: the text was cut short")
 }
+
+test "a byte order mark may be doubled" {
+  expect parse("\u{feff}\u{feff}{unmarked}") == parse(unmarked)
+}
