@@ -132,6 +132,41 @@ test "a lone carriage return ends a comment" with scenarios {
   })
 }
 
+test "a # inside a word is refused, as in a renderer's NaN" with scenarios {
+  with_tool(() => {
+    before = all_files()
+    for word in ["1.#QNAN", "1.#INF", "-1.#IND00", "0.5#note"] {
+      problem = "\"{word}\" isn't a number that fits in a 32-bit float"
+      plain = "rectangle 0 0 0 0\nchannels R\n0 0 5 1 {word}\n"
+      mixed = "rectangle 0 0 0 0\r\nchannels R\r\r0 0 1 0.5 0.5 #fine\r\n0 0 5 1 {word}\n"
+      expect run_command("build - -o smoke.deep", input: plain) == refused("line 3: {problem}")
+      expect run_command("build - -o c.deep", input: mixed) == refused("line 5: {problem}")
+    }
+
+    ended = run_command("build - -o c.deep", input: "rectangle 0 0 0 0\nchannels R#G B\n")
+    expect ended.exit_code == 1 and ended.stderr.contains("line 2: \"R#G\" can't name a channel")
+    expect_cut_short("begin\n{three_rows}end#done\n")
+    expect all_files() == before
+  })
+}
+
+test "a # starts a comment at the start of a line or after white space" with scenarios {
+  with_tool(() => {
+    text = "#take#4\rbegin\t#marked\rrectangle 0 0 0 1\r\nchannels R G # B\r"
+      + "0 1 2:4 0.5 0.25 0.125 #was 1.#INF\r0 0 5 1 1 0\rend #done\r"
+    expect run_command("build - -o b.deep", input: text) == CommandResult {}
+    expect run_command("dump b.deep") == printed("""
+      begin
+      rectangle 0 0 0 1
+      channels G R
+      # x y depth opacity G R
+      0 0 5 1 0 1
+      0 1 2:4 0.5 0.125 0.25
+      end
+      """)
+  })
+}
+
 test "a mistake in the text leaves the old file alone" with scenarios {
   with_tool(() => {
     before = read_file_bytes("smoke.deep")
