@@ -208,6 +208,35 @@ test "each line ending counts once" (header_endings: [Ending; 2], lines: List<Dr
   expect complaint("begin\n" + text).starts_with("line {lines.size + 4}: the text was cut short")
 }
 
+// This has every kind of word.
+const marked = "begin\nrectangle -1 0 10 0\nchannels R fog.G\n-1 0 2.5:4 0.5 1e-3 -1.25\nend"
+
+test "no word is cut short by a #, wherever that is and whatever follows it" (tail: Text) {
+  for at in 1..=marked.size {
+    if marked[at - 1].is_space() { continue }
+    line_number = marked[..at].count("\n") + 1
+
+    // An `end` that's missing belongs after the last line.
+    expect complaint("{marked[..at]}#{tail.words().list().join("")}{marked[at..]}").starts_with(
+      if line_number == 5 { "line 6: the text was cut" } else { "line {line_number}:" }
+    )
+  }
+}
+
+test "a comment after white space changes nothing, even on a wrong line" (remark: Text) {
+  comment = each(" #", "\t#", "\u{c}#", " ##") + remark.words().list().join(" ")
+  for text in [copy marked, marked.replace("1.25", "1.#IND")] {
+    commented = text.lines().map(line => line + comment).join("\n")
+    expect complaint(commented) == complaint(text)
+    if text == marked { expect parse(commented) == parse(text) }
+  }
+}
+
+test "a comment may be indented by anything that a blank line may hold" {
+  indent = each("", " \t", "\u{b}", "\u{a0}", "\u{3000}", "\u{feff}")
+  expect parse("{unmarked}{indent}\n{indent}# a note#2\n") == parse(unmarked)
+}
+
 test "a byte order mark may be doubled" {
   expect parse("\u{feff}\u{feff}{unmarked}") == parse(unmarked)
 }
