@@ -67,7 +67,8 @@ output as it was. **A cut in text with neither mark can't be seen,** so whatever
 built. Blank lines and comments may go anywhere, but nothing else may follow `end`.
 
 A line, and any comment on it, ends at LF, CR LF or a lone CR, and nowhere else. Each counts once in
-line numbers.
+line numbers. A `#` starts a comment only at the start of a line or after white space. Elsewhere it's
+part of its word, so `1.#QNAN`, `0.5#note` and `channels R#G` are refused, and `end#done` isn't `end`.
 
 A smaller depth is nearer. Opacity runs from 0 to 1. There's a color value for each channel, already
 multiplied by the opacity. Coordinates are 32-bit integers, and the other numbers are 32-bit floats.

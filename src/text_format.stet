@@ -7,7 +7,8 @@
 //     end
 //
 // There's a line for each sample, in any order. A thick sample's DEPTH is FRONT:BACK. A # starts a
-// comment. The marks `begin` and `end` show that the text is whole. It may have both or neither.
+// comment at the start of a line or after white space. The marks `begin` and `end` show that the
+// text is whole. It may have both or neither.
 import ./headers { Header, Rectangle }
 import ./numbers { Number }
 import ./rows { Row, Sample }
@@ -97,7 +98,17 @@ fn Lines.next_words(edit self) -> List<Text>? {
   none
 }
 
-fn without_comment(line: Str) -> Str { line.cut('#').0 }
+// A # that doesn't start a word is part of it, as in `1.#QNAN`.
+fn without_comment(line: Str) -> Str {
+  first = line.find('#') else return line
+  if line[..first].is_blank() { return line[..first] }
+
+  for at in first..line.size {
+    if line[at] == '#' and line[at - 1].is_space() { return line[..at] }
+  }
+
+  line
+}
 
 // Leaves just the lines between the marks, if there are any. The marks are checked before those
 // lines, so that a line that's cut in two is reported as a cut.

@@ -54,8 +54,8 @@ test "any sample reads back exactly" (
 const unmarked = "rectangle 0 0 0 1\nchannels R\n0 0 5 1 0.5\n"
 
 test "the marks change nothing, whatever blank lines and comments are around them" {
-  begin = each("begin\n", "\u{feff}begin\r\n", "# end\n\n\t begin# take 3\n\n")
-  end = each("end", "end\n", "end\r\n", "\n# begin\n end# of take 3\n\n# end")
+  begin = each("begin\n", "\u{feff}begin\r\n", "# end\n\n\t begin # take 3\n\n")
+  end = each("end", "end\n", "end\r\n", "\n# begin\n end # of take 3\n\n# end")
   expect parse(begin + unmarked + end) == parse(unmarked)
 }
 
