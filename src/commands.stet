@@ -95,8 +95,8 @@ pub fn explain(x: i32, y: i32, inputs: [Path]) {
 
   var layers = List<Layer>()
   for reader in readers {
-    for sample in merging.samples_in_row(reader, y, header) {
-      if sample.x == x { layers.push(Layer { sample, file: reader.name() }) }
+    for sample in merging.samples_at(reader, x, y, header) {
+      layers.push(Layer { sample, file: reader.name() })
     }
   }
 

@@ -121,15 +121,22 @@ fn stacked(points: [Sample], channel_count: Size) -> Composite {
 }
 
 // A pixel flattens to the same bits whether or not its row has been merged.
-pub proof fn discarding_changes_nothing(samples: List<Sample>, x: i32, channel_count: Size) {
+pub proof fn discarding_changes_nothing(
+  samples: List<Sample>,
+  merged: Row,
+  x: i32,
+  channel_count: Size,
+) {
+  require merged.is_merge_of(samples)
+
   spec whole = Row(samples).samples.filter(sample => sample.x == x)
-  spec kept = rows.merge(samples).samples.filter(sample => sample.x == x)
+  spec kept = merged.samples.filter(sample => sample.x == x)
   claim if flattened(whole, channel_count) returns was
       and flattened(kept, channel_count) returns now {
     identical(now, was)
   }
 
-  rows.hidden_come_after_a_wall(samples, x)
+  rows.hidden_come_after_a_wall(samples, merged, x)
   hidden_are_out_of_sight(whole, samples)
 }
 

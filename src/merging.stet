@@ -2,7 +2,7 @@
 import io
 import ./deep_file { Reader }
 import ./headers { Header, Rectangle }
-import ./rows { Row, Sample }
+import ./rows { Row, Sample, Walls }
 
 // Returns the header of the image that these files merge into.
 pub fn header_of(readers: [Reader]) -> Header {
@@ -75,9 +75,14 @@ fn merged_row(readers: [Reader], y: i32, merged: Header) -> Row {
   merge_parts(parts, merged.channels)
 }
 
-// Returns a file's samples in row y, with the channels of the merged image.
-pub fn samples_in_row(reader: Reader, y: i32, merged: Header) -> List<Sample> {
-  headers.with_channels(reader.row(y).samples, reader.header.channels, merged.channels)
+// Returns a file's samples in one pixel, with the channels of the merged image.
+pub fn samples_at(reader: Reader, x: i32, y: i32, merged: Header) -> List<Sample> {
+  claim if succeeds {
+    every sample in result { sample.x == x }
+  }
+
+  pixel = reader.row(y).samples.filter(sample => sample.x == x)
+  headers.with_channels(pixel, reader.header.channels, merged.channels)
 }
 
 // ## Reading a row from each file
@@ -119,25 +124,65 @@ spec fn Part.fitted_to(self, channels: [Text]) -> List<Sample> {
   @row.samples.map(sample => headers.rearranged(sample, @channels, channels))
 }
 
-fn pool(parts: [Part], channels: [Text]) -> List<Sample> {
-  claim identical(result, pooled(parts, channels))
-
-  parts.flat_map(part => headers.with_channels(part.row.samples, part.channels, channels))
-}
-
 spec fn is_behind_a_wall(sample: Sample, parts: [Part]) -> Bool {
   any part in parts { rows.is_hidden(sample, part.row.samples) }
 }
 
-fn merge_parts(parts: [Part], channels: [Text]) -> Row {
+fn walls_of(parts: [Part]) -> Walls {
+  claim every sample: Sample { result.hide(sample) == is_behind_a_wall(sample, parts) }
+
+  var walls = Walls()
+  for at, part in parts {
+    invariant every sample: Sample { walls.hide(sample) == is_behind_a_wall(sample, parts[..at]) }
+
+    walls.add(part.row.samples)
+  }
+
+  walls
+}
+
+// Hidden samples are discarded first, since each of the rest may be given thousands of channels.
+fn kept_samples(take part: Part, walls: Walls, channels: [Text]) -> List<Sample> {
+  claim identical(result, (old part).fitted_to(channels).filter(sample => not walls.hide(sample)))
+
+  proof walls_ignore_channels(part.row.samples, walls, part.channels, channels)
+  part.row.discard_behind(walls)
+  headers.with_channels(part.row.samples, part.channels, channels)
+}
+
+fn merge_parts(take parts: List<Part>, channels: [Text]) -> Row {
   // A sample is discarded just when some file has a fully opaque one that's strictly nearer.
   claim is_permutation(
     result.samples,
-    pooled(parts, channels).filter(sample => not is_behind_a_wall(sample, parts)),
+    pooled(old parts, channels).filter(sample => not is_behind_a_wall(sample, old parts)),
   )
 
+  claim result.is_merge_of(pooled(old parts, channels))
+
   proof walls_are_pooled(parts, channels)
-  rows.merge(pool(parts, channels))
+  walls = walls_of(parts)
+  var kept = List<Sample>()
+  for at, part in take parts {
+    invariant identical(
+      kept,
+      pooled((old parts)[..at], channels).filter(sample => not walls.hide(sample)),
+    )
+
+    kept.append(kept_samples(part, walls, channels))
+  }
+
+  Row(kept)
+}
+
+proof fn walls_ignore_channels(samples: [Sample], walls: Walls, from: [Text], to: [Text]) {
+  claim identical(
+    samples.filter(each => not walls.hide(each)).map(each => headers.rearranged(each, from, to)),
+    samples.map(each => headers.rearranged(each, from, to)).filter(each => not walls.hide(each)),
+  )
+
+  if samples.size > 0 {
+    walls_ignore_channels(samples[..samples.size - 1], walls, from, to)
+  }
 }
 
 proof fn walls_are_pooled(parts: [Part], channels: [Text]) {
@@ -170,7 +215,7 @@ pub proof fn order_of_parts_is_ignored(a: [Part], b: [Part], channels: [Text]) {
     permutation_sum(a, b, part => part.fitted_to(channels).count_of(sample))
   }
 
-  if merge_parts(a, channels) returns _ and merge_parts(b, channels) returns _ {
-    rows.arrival_order_is_ignored(pool(a, channels), pool(b, channels))
+  if merge_parts(a, channels) returns first and merge_parts(b, channels) returns second {
+    rows.arrival_order_is_ignored(pooled(a, channels), pooled(b, channels), first, second)
   }
 }

@@ -73,50 +73,54 @@ pub spec fn is_hidden(sample: Sample, samples: [Sample]) -> Bool {
   }
 }
 
-// Makes one row of the samples that several images have in it.
-pub fn merge(take samples: List<Sample>) -> Row {
-  // The row has just the samples that no fully opaque one starts in front of, and has them whole.
-  claim is_permutation(
-    result.samples,
-    (old samples).filter(sample => not is_hidden(sample, old samples)),
-  )
+// The front of the nearest fully opaque sample in each pixel that has one, by its x.
+pub type Walls { fronts: Map<i32, Number> }
 
-  without_hidden(Row(samples))
+pub fn Walls.new() -> Walls {
+  claim every sample: Sample { not result.hide(sample) }
+
+  Walls { fronts: Map() }
 }
 
-fn without_hidden(row: Row) -> Row {
-  claim identical(result.samples, row.samples.filter(sample => not is_hidden(sample, row.samples)))
-
-  samples = row.samples
-  var kept = List<Sample>()
-  var blocker: Size? = none  // The last opaque sample that was kept.
-  for at, sample in samples {
-    // The samples so far were judged rightly, and `blocker` hides all that an earlier one could.
-    invariant identical(kept, samples[..at].filter(each => not is_hidden(each, samples)))
-    invariant if blocker is some(wall) { wall < at and samples[wall].is_opaque() }
-    invariant every earlier in samples[..at] {
-      if earlier.is_opaque() {
-        blocker is some(wall)
-          and (earlier.x < samples[wall].x
-            or (earlier.x == samples[wall].x and samples[wall].front <= earlier.front))
-      }
-    }
-
-    if blocker is some(wall) and samples[wall].hides(sample) { continue }
-    if sample.is_opaque() { blocker = at }
-    kept.push(sample)
+pub fn Walls.add(edit self, samples: [Sample]) {
+  claim every other: Sample {
+    @hide(other) == ((old self).hide(other) or is_hidden(other, samples))
   }
 
-  Row { samples: kept }
+  @fronts.reserve(samples.count(sample => sample.is_opaque()))
+  for at, sample in samples {
+    invariant every other: Sample {
+      @hide(other) == ((old self).hide(other) or is_hidden(other, samples[..at]))
+    }
+
+    if not sample.is_opaque() { continue }
+    edit nearest = @fronts.get_or_insert(sample.x, sample.front)
+    if sample.front < nearest { nearest = sample.front }
+  }
+}
+
+pub fn Walls.hide(self, sample: Sample) -> Bool {
+  @fronts.get(sample.x) is some(front) and front < sample.front
+}
+
+pub fn Row.discard_behind(edit self, walls: Walls) {
+  claim identical(@samples, (old @samples).filter(sample => not walls.hide(sample)))
+
+  @samples.retain(sample => not walls.hide(sample))
+}
+
+// The row has just the samples that no fully opaque one starts in front of, and has them whole.
+pub spec fn Row.is_merge_of(self, samples: [Sample]) -> Bool {
+  is_permutation(@samples, samples.filter(sample => not is_hidden(sample, samples)))
 }
 
 // The order that samples arrive in makes no difference to a merge.
-pub proof fn arrival_order_is_ignored(a: List<Sample>, b: List<Sample>) {
-  require is_permutation(a, b)
+pub proof fn arrival_order_is_ignored(a: [Sample], b: [Sample], first: Row, second: Row) {
+  require is_permutation(a, b), first.is_merge_of(a), second.is_merge_of(b)
 
-  claim identical(merge(a), merge(b))
+  claim identical(first, second)
 
-  one_order(Row(a).samples, Row(b).samples)
+  one_order(first.samples, second.samples)
 }
 
 // Samples have only one order that's right.
@@ -137,11 +141,11 @@ proof fn only_identical_samples_tie(a: Sample, b: Sample) {
 }
 
 // A merge never punches a hole in the picture: it keeps whatever is at the front of each pixel.
-pub proof fn front_is_kept(samples: List<Sample>, front: Sample) {
-  require samples.count_of(front) > 0
+pub proof fn front_is_kept(samples: List<Sample>, merged: Row, front: Sample) {
+  require merged.is_merge_of(samples), samples.count_of(front) > 0
   require every other in samples { other.x != front.x or front.front <= other.front }
 
-  claim merge(samples).samples.count_of(front) == samples.count_of(front)
+  claim merged.samples.count_of(front) == samples.count_of(front)
 }
 
 // Each hidden sample in the pixel comes after an opaque one.
@@ -153,16 +157,18 @@ pub spec fn walls_come_first(pixel: [Sample], all: [Sample]) -> Bool {
   }
 }
 
-pub proof fn hidden_come_after_a_wall(samples: List<Sample>, x: i32) {
+pub proof fn hidden_come_after_a_wall(samples: List<Sample>, merged: Row, x: i32) {
+  require merged.is_merge_of(samples)
+
   spec pixel = Row(samples).samples.filter(sample => sample.x == x)
   claim walls_come_first(pixel, samples)
   claim identical(
-    merge(samples).samples.filter(sample => sample.x == x),
+    merged.samples.filter(sample => sample.x == x),
     pixel.filter(sample => not is_hidden(sample, samples)),
   )
 
   spec sorted = Row(samples).samples
-  prove every sample: Sample { is_hidden(sample, sorted) == is_hidden(sample, samples) }
+  one_order(merged.samples, sorted.filter(sample => not is_hidden(sample, samples)))
   filters_commute(sorted, samples, x)
 }
 
@@ -174,8 +180,8 @@ proof fn filters_commute(row: [Sample], all: [Sample], x: i32) {
 }
 
 // No amount of smoke discards anything.
-pub proof fn smoke_hides_nothing(samples: List<Sample>) {
-  require every sample in samples { sample.opacity < 1.0 }
+pub proof fn smoke_hides_nothing(samples: List<Sample>, merged: Row) {
+  require merged.is_merge_of(samples), every sample in samples { sample.opacity < 1.0 }
 
-  claim is_permutation(merge(samples).samples, samples)
+  claim is_permutation(merged.samples, samples)
 }

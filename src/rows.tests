@@ -6,6 +6,14 @@ fn thick(front: Number, back: Number, opacity: Opacity) -> Sample {
   Sample { x: 0, front, back, opacity, color: [0.0] }
 }
 
+// What a merge makes of one file's samples.
+pub fn merge(samples: [Sample]) -> Row {
+  var walls = Walls(), row = Row(samples)
+  walls.add(samples)
+  row.discard_behind(walls)
+  row
+}
+
 test "samples are ordered by column, depth, opacity and then color" {
   in_order: List<Sample> = [
     sample(9.0, 0.5, x: -1),
