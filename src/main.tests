@@ -1,4 +1,5 @@
 // These tests run the real main on a simulated machine.
+import codec
 import file_details
 import sim
 import system
@@ -8,8 +9,6 @@ import server/scenarios {
   CommandResult, main_host, check_all_or_nothing, check_concurrent, read_file, read_file_bytes,
   run_command, start_command, write_file,
 }
-import ./headers
-import ./rows
 
 const smoke = """
   rectangle 0 0 1 0
@@ -61,12 +60,14 @@ test "a built file has every sample, even a hidden one" with scenarios {
   })
 }
 
+fn expect_dump_builds_again(path: Str) {
+  text = run_command("dump {path}").stdout
+  expect run_command("build - -o again.deep", input: text) == CommandResult {}
+  expect read_file_bytes("again.deep") == read_file_bytes(path)
+}
+
 test "a dump builds the same file again" with scenarios {
-  with_tool(() => {
-    text = run_command("dump smoke.deep").stdout
-    expect run_command("build - -o again.deep", input: text) == CommandResult {}
-    expect read_file_bytes("again.deep") == read_file_bytes("smoke.deep")
-  })
+  with_tool(() => expect_dump_builds_again("smoke.deep"))
 }
 
 test "text with marks builds to the same bytes as text without" with scenarios {
@@ -550,17 +551,15 @@ test "a shift by 0 gives the same bytes" with scenarios {
   })
 }
 
-// Only a file from elsewhere has an empty row, but a merge of one is a file that this program
-// wrote.
-test "a shift by 0 keeps an empty row, as a merge does" with scenarios {
-  header = headers.Header(headers.Rectangle { left: 0, top: 0, right: 0, bottom: 0 }, [])
-  var contents = List<u8>()
-  deep_file.write(header, [0], piece => contents.extend(piece), _ => rows.Row([]))
+test "neither a merge nor a shift keeps an empty row, even a shift by 0" with scenarios {
+  command = each("merge", "shift --by 0", "shift --by 1")
+  hex = "4445455050495831000000000000000000000000000000005265c18a4c"
+    + "000000001cdf4421000000001d0000000000000095e26b9c2500000000000000"
   with_tool(() => {
-    write_file("foreign", contents)
-    expect run_command("merge foreign -o merged") == CommandResult {}
-    expect run_command("shift merged --by 0 -o same") == CommandResult {}
-    expect read_file_bytes("merged") == contents and read_file_bytes("same") == contents
+    write_file("foreign", codec.from_hex(hex) else panic("it's hexadecimal"))
+    expect run_command("{command} foreign -o out") == CommandResult {}
+    expect read_file_bytes("out")?.size == 41
+    expect_dump_builds_again("out")
   })
 }
 
