@@ -91,6 +91,25 @@ fn forged_rows(ys: [i32]) -> List<u8> {
   forged(header_bytes(example_header()), ys.map(y => (y, row_format.encode(example_row(y), 2))))
 }
 
+// Returns the same image as another program might store it: with spare white space in its header,
+// and with an empty row at each of these ys that has no samples.
+pub fn from_elsewhere(contents: [u8], ys: [i32]) -> List<u8> {
+  table_start = Size(contents.load_le64(contents.size - 8))
+  places = parse_table(contents[table_start..contents.size - 12], table_start) else panic("damaged")
+  header_end = places.first()?.start else table_start
+
+  var sections = Map<i32, List<u8>>()
+  for y in ys { sections[y] = [0, 0, 0, 0] }
+  for place in places {
+    sections[place.y] = contents[place.start..place.end - checksum_size]
+  }
+
+  forged(
+    concat([contents[signature.size..header_end - checksum_size], " "]),
+    sections.keys().sorted().map(y => (y, sections[y])),
+  )
+}
+
 fn complaint(contents: [u8]) -> Text {
   _ = read_every_row(contents) catch e { return "{e}" }
   "none"

@@ -1045,6 +1045,25 @@ test "a shift gives the bytes of building with each depth moved" (element: Eleme
   })
 }
 
+test "what's written builds again from its dump, however its input was stored" (
+  elements: [Element; 3],
+  extra_rows: List<Coordinate>,
+) with scenarios {
+  command = each("merge", "merge b c", "shift --by 0", "shift --by 16777216")
+  Edges { top, bottom, .. } = edges_of([elements[0]])
+  ys = extra_rows.filter(y => top <= y <= bottom).map(y => i32(y))
+  with_elements(elements, () => {
+    built = read_file_bytes("a") else panic("it was just built")
+    write_file("foreign", deep_file.from_elsewhere(built, ys))
+    for input in ["a", "foreign"] {
+      expect run_command("{command} {input} -o {input}.out") == CommandResult {}
+      expect_dump_builds_again("{input}.out")
+    }
+
+    expect read_file_bytes("foreign.out") == read_file_bytes("a.out")
+  })
+}
+
 // Some of the channels' names could pass for a mark, at the end of a line that's cut.
 test "a dump that's cut at any byte builds to its whole file or is refused" (element: Element)
     with scenarios {
