@@ -22,17 +22,18 @@
    the command stops, or `build` reads its text again. A change is seen by the file's size and time.
 8. A dump that's cut short at any byte, for any cause, is either refused by `build` or still has every
    sample of its file.
-9. A whole dump of a file that this program wrote builds it again, byte for byte. The marks change no
-   byte of a deep file.
+9. A whole dump of any file that `build`, `merge` or `shift` writes builds it again, byte for byte. So
+   no command writes an empty row. The marks change no byte of a deep file.
 10. Thickness never changes a pixel's flattened opacity, beyond rounding.
 11. An image with no thick sample, however it was made, has the bytes, answers and speed that it had
-    before samples could be thick.
+    before samples could be thick, apart from any empty row.
 12. A version of the program from before thickness refuses thick samples, and never misreads them.
 13. Each flattened color is the sum of showing × color over the layers that `explain` lists, and its
     last line agrees with `flatten`.
 14. A shift changes only depths. No sample is lost or added, not even a hidden one. Samples keep their
     order, except where rounding makes a tie that rule 1 settles the other way.
-15. A shift by 0 of a file that this program wrote gives the same bytes.
+15. A shift by 0 of a file that this program wrote gives the same bytes, apart from any empty row that
+    an older version stored.
 
 ## Other rules
 - Points at exactly the same depth are layered in their stored order, and not averaged. So a point of
@@ -49,8 +50,8 @@
   any rounding.
 - A shifted depth is too large only if it rounds to infinity, of either sign. The pixel that's named
   is the leftmost such one in the topmost such row, even if its sample is hidden.
-- A file from elsewhere that stores an empty row is accepted. Its dump builds the same samples,
-  without that row. A shift keeps the row, as a merge does.
+- A file from elsewhere that stores an empty row is accepted. A merge or a shift leaves that row out,
+  even a shift by 0.
 - `build` keeps hidden samples. Only `merge` discards them, and it may be given a single file.
 - Text that has `begin` and no `end` is reported as cut short, whatever else is wrong with it. A dump
   that's cut before the end of `begin`, or is empty, is refused for having no rectangle.

@@ -48,7 +48,7 @@ fn message(fault: Fault) -> LogLine {
 
 // ## Writing
 
-// Passes a whole file to `add`. `ys` are the rows that have samples, from top to bottom.
+// Passes a whole file to `add`. `ys` are the rows that may have samples, from top to bottom.
 pub fn write<E>(
   header: Header,
   ys: [i32],
@@ -63,9 +63,12 @@ pub fn write<E>(
 
   var offset = u64(start.size), offsets = List<u8>()
   for y in ys {
-    offsets.put_le32(u32.wrap(y))
-    offsets.put_le64(offset)
     section = row_section(header, y, make_row(y))
+    if not section.is_empty() {
+      offsets.put_le32(u32.wrap(y))
+      offsets.put_le64(offset)
+    }
+
     add(section)
     offset += u64(section.size)
   }
@@ -74,11 +77,17 @@ pub fn write<E>(
   add(offset.le_bytes())
 }
 
+// An empty row has no section, since a dump couldn't show that it was there.
 fn row_section(header: Header, y: i32, row: Row) -> List<u8> {
   proved require header.fits_row(y, row)
 
-  claim result.size >= 4 and row_format.stores(result[..result.size - 4], row, header.channels.size)
+  claim if row.samples.is_empty() {
+    result.is_empty()
+  } else {
+    result.size >= 4 and row_format.stores(result[..result.size - 4], row, header.channels.size)
+  }
 
+  if row.samples.is_empty() { return [] }
   sealed(row_format.encode(row, u32(header.channels.size)))
 }
 
@@ -157,7 +166,7 @@ pub fn open(path: Path) -> Reader {
 
 pub fn Reader.name(self) -> Str { @file.name() }
 
-// Returns the rows that have samples, from top to bottom.
+// Returns the stored rows, from top to bottom. In a file from elsewhere, some may be empty.
 pub fn Reader.ys(self) -> List<i32> {
   claim result == ys_of(@places)
 
