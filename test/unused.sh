@@ -1,6 +1,7 @@
 #!/bin/sh
 # Beside a file with 10,000 channels, a sample that isn't used has to cost no more than reading it.
 set -eu
+. "$(dirname "$0")/stopping"
 
 # Builds $4, with $1 points in each pixel, from depth $2 on, whose opacity and red are $3.
 build_frame() {
@@ -30,3 +31,5 @@ in_stages=$("$PROGRAM" merge walled.deep crowd.deep -o /dev/stdout | cksum)
 at_once=$("$PROGRAM" merge smoke.deep wall.deep crowd.deep -o /dev/stdout | cksum)
 [ "$at_once" = "$in_stages" ] && [ "${at_once#* }" = 1536827331 ] \
   || { echo "the checksum and size are $at_once at once, and $in_stages in stages"; exit 1; }
+
+expect_to_stop merge smoke.deep wall.deep crowd.deep

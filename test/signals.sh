@@ -1,0 +1,19 @@
+#!/bin/sh
+# Sends signals to saves that work for a long time and write very little.
+set -eu
+. "$(dirname "$0")/stopping"
+
+# Builds fog.deep, which is $1 pixels wide and $2 high, with $3 overlapping samples in each.
+build_fog() {
+  awk -v width="$1" -v height="$2" -v n="$3" 'BEGIN {
+    print "rectangle 0 0", width - 1, height - 1 "\nchannels R"
+    for (y = 0; y < height; y++) for (x = 0; x < width; x++) for (i = 0; i < n; i++)
+      print x, y, i ":" i + n, "0.001 0.001"
+  }' | "$PROGRAM" build - -o fog.deep
+}
+
+build_fog 64 64 1000
+expect_to_stop flatten fog.deep
+build_fog 200 1 5000
+expect_to_stop flatten fog.deep
+expect_to_stop flatten fog.deep --skip-empty
