@@ -17,3 +17,12 @@ expect_to_stop flatten fog.deep
 build_fog 200 1 5000
 expect_to_stop flatten fog.deep
 expect_to_stop flatten fog.deep --skip-empty
+
+# Nor may a pipe hold a save up, whether nobody has opened it or nobody reads it.
+printf 'rectangle 0 0 9999 9999\nchannels\n' | "$PROGRAM" build - -o vast.deep
+mkfifo pipe
+for reader in /dev/null pipe; do
+  code=0
+  timeout --preserve-status -k 2 0.5 "$PROGRAM" flatten vast.deep -o pipe 3<> $reader 2> err || code=$?
+  [ $code = 143 ] || { echo "a save that was stuck on a pipe ended with $code"; exit 1; }
+done
