@@ -34,6 +34,9 @@
     order, except where rounding makes a tie that rule 1 settles the other way.
 15. A shift by 0 of a file that this program wrote gives the same bytes, apart from any empty row that
     an older version stored.
+16. `build` stores every sample line just as it's written, apart from rounding, or refuses the text,
+    whichever line endings it has.
+17. Ctrl-C, SIGTERM or SIGHUP leaves no unfinished copy, within the limit that README.md gives.
 
 ## Other rules
 - Points at exactly the same depth are layered in their stored order, and not averaged. So a point of

@@ -116,6 +116,20 @@ Only depths change, and hidden samples are kept. But **rounding can make close d
 sample may then become a point, and samples that now tie are ordered like any others: by back, then
 opacity and then color. So smoke that was just behind a wall may end up level with it, and show.
 
+## Stopping a save
+
+An output is first written beside its place, as a hidden copy named `.NAME.….saving~`. Ctrl-C, SIGTERM
+or SIGHUP stops a save within two seconds, and leaves the old output and no copy. If the copy was
+already complete, it may become the new output instead.
+
+**The limit** is that a save first finishes the row or pixel that it's on. These may take longer:
+- a pixel with more than about 15,000 overlapping samples, in `flatten`
+- a row with more than about 2 million samples or 200 MB, in the output or in the inputs together
+- a disk that's slow to answer
+
+The copy is still removed, unless that takes five seconds or Ctrl-C is pressed again meanwhile. Once it
+has removed the copy, `build` takes about a second for each 50 million samples to free its memory.
+
 ## What's proved, and what's tested
 
 The proofs cover what's done to a row or a pixel once it's in hand. Getting the files and the offset
@@ -169,7 +183,8 @@ Only tested:
   those two print. Both are compared with the model, on every pixel.
 - That a kill, a power cut, a failing or full disk, or a damaged row during `build`, `merge`, `shift`
   or `flatten -o` leaves the old output or the new one.
-- That Ctrl-C, SIGTERM or SIGHUP leaves no unfinished file.
+- That Ctrl-C, SIGTERM or SIGHUP stops a save within two seconds, and leaves no unfinished copy. The
+  largest cases are in slow/signals.sh, which is run by hand.
 - That an input isn't changed by way of a link, `< FILE`, `<> FILE`, `>> FILE` or `2>> FILE`.
 - That no output mixes two versions of an input that's rewritten while it's being read, whether it's
   given by name or as standard input. A rewrite that keeps both its size and its time can't be seen.

@@ -27,8 +27,7 @@ pub fn build(source: Path?, out: Path) {
 
 fn write_image(image: Image, add: fn([u8]) fails io.Error) {
   ys = image.rows.map(row => row.0)
-  by_y = Map.of_pairs(image.rows)
-  deep_file.write(image.header, ys, add, y => by_y[y])
+  deep_file.write(image.header, ys, add, y => image.rows[ys.partition_point(above => above < y)].1)
 }
 
 // `read_all` reads a file again if it's rewritten meanwhile. An io.Reader doesn't, and nor does
@@ -50,11 +49,12 @@ fn read_stream() -> List<u8> {
 pub fn merge(inputs: [Path], out: Path) {
   // Every input is merged, with all the rows in its table.
   claim if succeeds { merging.write returned _ }
-  claim before merging.write(readers, _) { are_readers_of(inputs, readers) }
+  claim before merging.write(plan, _) { are_readers_of(inputs, plan.readers) }
 
   refuse_to_overwrite(inputs, out)
   readers = open_all(inputs)
-  save(out, add => merging.write(readers, add))
+  plan = merging.Plan(readers)
+  save(out, add => merging.write(plan, add))
 }
 
 spec fn are_readers_of(inputs: [Path], readers: [Reader]) -> Bool {
@@ -133,24 +133,24 @@ pub fn dump(path: Path) {
   })
 }
 
-// How long a save may take to stop, as when it's stuck on a pipe, before the signal ends it anyway.
-const grace_period = 5s
-
-// By itself, a save only notices a signal at its end. Looking at every pixel would slow it down.
-const bytes_between_checks = 65_536
+// How long a save may take to stop, before the signal ends it anyway. A file gets longer, to finish
+// an enormous row and remove its unfinished copy. A pipe has no such copy, and may be stuck.
+fn grace_period(out: Path) -> Duration {
+  // A path that can't be looked at is reported when it's saved.
+  found = io.stat(out) catch _ { none }
+  if found is some(output) and output.kind != :file { 1s } else { 5s }
+}
 
 // Prints if there's no `out`. A signal cancels the save, so that its unfinished copy is removed.
+//
+// A signal is only noticed when a piece is added. So `fill` has to add one after each row or slow
+// pixel, even if it's empty, and slow work on the whole image belongs before the save.
 fn save<E>(out: Path?, fill: fn(fn([u8]) fails io.Error) fails E | io.Error) {
   path = out else return io.with_stdout(fill)
-  (_, received) = sockets.until_signal([:int, :term, :hup], grace_period, () => {
-    var unchecked_bytes = 0
+  (_, received) = sockets.until_signal([:int, :term, :hup], grace_period(path), () => {
     io.save_or_print(path, add => fill(piece => {
       add(piece)
-      unchecked_bytes += piece.size
-      if unchecked_bytes >= bytes_between_checks {
-        unchecked_bytes = 0
-        if not tasks.yield_now() { fail io.error(path, :canceled) }
-      }
+      if not tasks.yield_now() { fail io.error(path, :canceled) }
     }))
   })
 

@@ -69,7 +69,7 @@ pub fn write<E>(
       offsets.put_le64(offset)
     }
 
-    add(section)
+    add(section)  // Even an empty one lets a save notice a signal.
     offset += u64(section.size)
   }
 

@@ -23,8 +23,23 @@ spec fn covers(outer: Rectangle, readers: [Reader]) -> Bool {
   every reader in readers { headers.encloses(outer, reader.header.rectangle) }
 }
 
+// What's worked out before a merge writes anything. With many files, that can take seconds.
+pub type Plan { pub readonly readers: [Reader], header: Header, ys: List<i32> }
+  claim @readers.size > 0 and @header == header_of(@readers)
+  claim covers(@header.rectangle, @readers) and @header.fits_ys(@ys)
+  claim every y: i32 {
+    @ys.has(y) == any reader in @readers { reader.has_row(y) }
+  }
+
+pub fn Plan.new(readers: [Reader]) -> Plan {
+  claim identical(result.readers, readers)
+
+  Plan { readers, header: header_of(readers), ys: ys_of(readers) }
+}
+
 // Passes the merged file to `add`.
-pub fn write(readers: [Reader], add: fn([u8]) fails io.Error) {
+pub fn write(plan: Plan, add: fn([u8]) fails io.Error) {
+  spec readers = plan.readers
   claim never uses files except [files.read, add]
 
   // No file's row is passed over.
@@ -43,8 +58,7 @@ pub fn write(readers: [Reader], add: fn([u8]) fails io.Error) {
     }
   }
 
-  header = header_of(readers)
-  deep_file.write(header, ys_of(readers), add, y => merged_row(readers, y, header))
+  deep_file.write(plan.header, plan.ys, add, y => merged_row(plan.readers, y, plan.header))
 }
 
 // Returns each y at which some file has a row, from top to bottom.
