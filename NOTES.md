@@ -1,12 +1,7 @@
 # Notes
 
 ## Open questions
-- **What should `shift` do when rounding makes two depths tie?** Its ticket says that samples keep their
-  order, but rule 1 settles a tie by back, opacity and color, and a file in any other order is refused
-  as damaged. A wall at 1 and smoke at 1.00001, shifted by 1000, are both at 1001, where the smoke has
-  to come first. For now rule 1 wins, and just such samples change places, as they would if the dump
-  were edited and built again. So that smoke, which was hidden, now shows. Should the shift warn, or
-  refuse, instead?
+None.
 
 ## Rules that must always hold
 1. A pixel's samples run from near to far, in every file that's written or accepted. They go by front,
@@ -17,7 +12,8 @@
    opacity and named colors. None is split, trimmed or blended.
 4. Each row's counts match its stored samples exactly. A row where they don't is refused.
 5. Discarding hidden samples never changes the flattened picture.
-6. A command never changes its inputs, and one that fails leaves no partly written file.
+6. A command never changes its inputs, and one that fails leaves no partly written file. The one
+   exception to both is an unfinished copy, as README.md says under "Stopping a save".
 7. No output mixes two versions of an input. If a file is rewritten in place while it's being read,
    the command stops, or `build` reads its text again. A change is seen by the file's size and time.
 8. A dump that's cut short at any byte, for any cause, is either refused by `build` or still has every
@@ -80,5 +76,5 @@
 - If standard input is a file that's open for writing too, or has been partly read, it's an input like
   any other. But `build` can't read it again, so it stops if the file changes.
 - A deep file is read by its offsets, so it can't come from a pipe.
-- Ctrl-C, SIGTERM or SIGHUP stops a save and removes its unfinished copy. After SIGKILL or a power cut,
-  that copy stays beside the output, hidden as `.NAME.….saving~`, until the output is next saved.
+- Checksums can't show that a file is made of whole rows from two takes, as an interrupted copy may be.
+- The last of a repeated option wins, so `--by 1 --by 2` shifts by 2.

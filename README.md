@@ -102,8 +102,9 @@ The time to flatten or explain a pixel grows with the square of the number of sa
 5,000 take less than a second.
 
 Only a row that has a thick sample stores backs. So older files still open, and an image with no thick
-sample has the bytes that it always had. A version from before thickness stops when it reads a thick
-row, and says that its counts don't match its samples.
+sample has the bytes that it always had, apart from any empty row that came from elsewhere. A version
+from before thickness stops when it reads a thick row, and says that its counts don't match its
+samples.
 
 ## Moving a file
 
@@ -115,6 +116,7 @@ nearest 32-bit float, with halves going to the even one. If a sum is too large, 
 Only depths change, and hidden samples are kept. But **rounding can make close depths equal.** A thin
 sample may then become a point, and samples that now tie are ordered like any others: by back, then
 opacity and then color. So smoke that was just behind a wall may end up level with it, and show.
+One solid may even replace another. A shift neither warns nor refuses when it makes such a tie.
 
 ## Stopping a save
 
@@ -129,6 +131,10 @@ already complete, it may become the new output instead.
 
 The copy is still removed, unless that takes five seconds or Ctrl-C is pressed again meanwhile. Once it
 has removed the copy, `build` takes about a second for each 50 million samples to free its memory.
+
+Other signals, a power cut or running out of memory may leave an unfinished copy. The next save to that
+output removes it. But if saves to one output overlapped when they were killed, a copy may need removing
+by hand. **The copies' names are reserved,** so rename one before using it as an input.
 
 ## What's proved, and what's tested
 
@@ -154,7 +160,7 @@ Proved:
   other row can be shifted.
 - **A row's bytes** are counts that match its samples, then those samples, and nothing more. They read
   back bit for bit, and any other bytes are refused. A row of points is stored as it was before samples
-  could be thick, and a thick row can't be mistaken for one.
+  could be thick, and a thick row can't be mistaken for one. An empty row is written as no bytes.
 - **A file's rows,** whether written or read, run from top to bottom with none twice. Their samples
   are inside the rectangle, and have a value for each channel.
 - **Flattening** gives a pixel the same opacity and colors, bit for bit, with or without the samples
@@ -176,9 +182,11 @@ Only tested:
   were moved, and their rounding with 64-bit sums.
 - The colors of a pixel with thick samples, and each layer's `showing`. They're compared with plain
   models to within 0.000001, and `showing` also on the most extreme opacities and ranges.
-- Reading and printing text, and so that `build` stores just the samples in its text.
-- That a whole dump builds the same file again, and that one that's cut at any byte, or stopped by a
-  kill, a failed read or a damaged row, is refused unless it still has every sample.
+- Reading and printing text, and so that `build` stores just the samples in its text, whatever its line
+  endings and comments.
+- That a whole dump builds the same file again, even one that was merged or shifted from a file with
+  empty rows. And that a dump that's cut at any byte, or stopped by a kill, a failed read or a damaged
+  row, is refused unless it still has every sample.
 - Splitting a row into pixels for `flatten`, gathering a pixel's layers for `explain`, and all that
   those two print. Both are compared with the model, on every pixel.
 - That a kill, a power cut, a failing or full disk, or a damaged row during `build`, `merge`, `shift`
@@ -189,6 +197,7 @@ Only tested:
 - That no output mixes two versions of an input that's rewritten while it's being read, whether it's
   given by name or as standard input. A rewrite that keeps both its size and its time can't be seen.
 - That files with thousands of channels, or 5,000 overlapping samples in a pixel, take only seconds.
+  And that a sample that `merge` discards, or `explain` doesn't list, costs no more beside such a file.
 
 Checked at run time: each input's checksums, row offsets, rectangle, channel names, counts, numbers,
 backs and order of samples, and that its size and time haven't changed since it was opened.

@@ -607,6 +607,23 @@ test "depths that a shift rounds together are stored as a build would store them
   })
 }
 
+test "a shift says nothing when a tie makes one solid replace another" with scenarios {
+  with_tool(() => {
+    text = "rectangle 0 0 0 0\nchannels G R\n0 0 1 1 1 0\n0 0 1.00001 1 0 1"
+    expect run_command("build - -o near", input: text) == CommandResult {}
+    expect run_command("shift near --by 1000 -o far") == CommandResult {}
+    expect run_command("flatten far") == printed("x,y,opacity,G,R\n0,0,1.000000,0.000000,1.000000")
+  })
+}
+
+test "the last of a repeated option wins" with scenarios {
+  with_tool(() => {
+    expect run_command("shift smoke.deep --by 2 -o once") == CommandResult {}
+    expect run_command("shift smoke.deep --by 1 --by 2 -o first -o last") == CommandResult {}
+    expect read_file_bytes("last") == read_file_bytes("once") and read_file_bytes("first") is none
+  })
+}
+
 test "a shift won't overwrite its input, which has to be a deep file" with scenarios {
   with_tool(() => {
     before = all_files()
