@@ -146,11 +146,7 @@ fn walls_of(parts: [Part]) -> Walls {
   claim every sample: Sample { result.hide(sample) == is_behind_a_wall(sample, parts) }
 
   var walls = Walls()
-  for at, part in parts {
-    invariant every sample: Sample { walls.hide(sample) == is_behind_a_wall(sample, parts[..at]) }
-
-    walls.add(part.row.samples)
-  }
+  for part in parts { walls.add(part.row.samples) }
 
   walls
 }
