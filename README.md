@@ -15,7 +15,8 @@ Build it with `stet release -o out/deepmerge`, and put out/ on your PATH.
 | `dump FILE` | Prints a deep file as text that `build` reads. |
 
 It exits with 1 if an input is wrong or a file can't be read or written, and with 2 for a wrong
-command line.
+command line. An output that already exists is replaced without warning, even the first file of
+`merge -o *.deep`. The last of a repeated option wins, so `--by 1 --by 2` shifts by 2.
 
 ## An example
 
@@ -96,7 +97,7 @@ with one depth is a point, and so is one whose ends round alike.
   D and L, and has opacity 1 - exp(-D) and color L × opacity / D, or L if D is 0. So half of the sample
   above has opacity 0.5 and color 0.5, and clouds in one place mix.
 - **`explain`** says that a layer is "cut off" if it's listed before the first opaque one, and its back
-  is beyond that one's front.
+  is beyond that one's front, even if it starts level with it and so doesn't show at all.
 
 The time to flatten or explain a pixel grows with the square of the number of samples that overlap.
 5,000 take less than a second.
@@ -201,3 +202,4 @@ Only tested:
 
 Checked at run time: each input's checksums, row offsets, rectangle, channel names, counts, numbers,
 backs and order of samples, and that its size and time haven't changed since it was opened.
+Checksums can't show that a file is made of whole rows from two takes, as an interrupted copy may be.
