@@ -9,44 +9,15 @@ import server/scenarios {
   CommandResult, main_host, check_all_or_nothing, check_concurrent, read_file, read_file_bytes,
   run_command, start_command, write_file,
 }
-
-const smoke = """
-  rectangle 0 0 1 0
-  channels R G
-  0 0 8 0.5 0.25 0.25
-  0 0 2 0.5 0.25 0.125
-  1 0 5 0.25 0.125 0.125
-  """
-
-const actor = """
-  rectangle 0 0 0 1
-  channels R B
-  0 0 5 1 0.5 1
-  0 1 5 1 0.75 0
-  0 1 6 0.5 0 0.5
-  """
-
-// Runs a test's commands on a machine where smoke.deep and actor.deep have been built.
-fn with_tool(scene: fn()) {
-  scenarios.run(main, autostart: false, files: [("smoke.txt", smoke), ("actor.txt", actor)], () => {
-    for name in ["smoke", "actor"] {
-      expect run_command("build {name}.txt -o {name}.deep") == CommandResult {}
-    }
-
-    scene()
-  })
-}
-
-fn printed(lines: Str) -> CommandResult { CommandResult { stdout: "{lines}\n" } }
-
-fn refused(message: Str) -> CommandResult {
-  CommandResult { exit_code: 1, stderr: "deepmerge: {message}\n" }
+import ./end_to_end/helpers {
+  all_files, build, bytes_of, expect_cut_short, expect_dump_builds_again, printed, refused,
+  run_quietly, smoke, smoke_and_actor, three_rows, with_built, with_no_files,
 }
 
 // ## build and dump
 
 test "a built file has every sample, even a hidden one" with scenarios {
-  with_tool(() => {
+  with_built(smoke_and_actor, () => {
     expect run_command("dump actor.deep") == printed("""
       begin
       rectangle 0 0 0 1
@@ -60,18 +31,12 @@ test "a built file has every sample, even a hidden one" with scenarios {
   })
 }
 
-fn expect_dump_builds_again(path: Str) {
-  text = run_command("dump {path}").stdout
-  expect run_command("build - -o again.deep", input: text) == CommandResult {}
-  expect read_file_bytes("again.deep") == read_file_bytes(path)
-}
-
 test "a dump builds the same file again" with scenarios {
-  with_tool(() => expect_dump_builds_again("smoke.deep"))
+  with_built(smoke_and_actor, () => expect_dump_builds_again("smoke.deep"))
 }
 
 test "text with marks builds to the same bytes as text without" with scenarios {
-  with_tool(() => {
+  with_built(smoke_and_actor, () => {
     write_file(
       "a.txt",
       """
@@ -88,9 +53,9 @@ test "text with marks builds to the same bytes as text without" with scenarios {
         # done
         """,
     )
-    expect run_command("build a.txt -o a.deep") == CommandResult {}
-    expect run_command("build - -o plain.deep", input: three_rows) == CommandResult {}
-    expect read_file_bytes("a.deep") == read_file_bytes("plain.deep")
+    run_quietly("build a.txt -o a.deep")
+    build("plain.deep", three_rows)
+    expect bytes_of("a.deep") == bytes_of("plain.deep")
 
     start = "begin\nrectangle 0 0 0 2\nchannels R\n# x y depth opacity R\n0 0 5 1 0.125\n"
     expect_cut_short(start + "0 1 5 1 0.25\n0 2 5 1 0.7")
@@ -100,16 +65,16 @@ test "text with marks builds to the same bytes as text without" with scenarios {
 }
 
 test "a channel may be named begin or end" with scenarios {
-  with_tool(() => {
+  with_no_files(() => {
     text = "rectangle 0 0 1 1\nchannels end begin"
-    expect run_command("build - -o b.deep", input: text) == CommandResult {}
+    build("b.deep", text)
     expect run_command("dump b.deep")
       == printed("begin\nrectangle 0 0 1 1\nchannels begin end\n# x y depth opacity begin end\nend")
   })
 }
 
 test "a sample after `end` is refused, and so is an `end` with no `begin`" with scenarios {
-  with_tool(() => {
+  with_no_files(() => {
     text = "rectangle 0 0 0 1\nchannels R\n0 0 5 1 0.5\nend\n"
     expect run_command("build - -o c.deep", input: "begin\n{text}0 1 5 1 0.5\n")
       == refused("line 6: only comments may come after `end`")
@@ -120,10 +85,10 @@ test "a sample after `end` is refused, and so is an `end` with no `begin`" with 
 }
 
 test "a lone carriage return ends a comment" with scenarios {
-  with_tool(() => {
+  with_no_files(() => {
     start = "begin\nrectangle 0 0 1 0\nchannels R\n"
     text = start + "# take 3\r0 0 5 1 0.5\r1 0 5 1 0.25\nend\n"
-    expect run_command("build - -o a.deep", input: text) == CommandResult {}
+    build("a.deep", text)
     expect run_command("dump a.deep")
       == printed(start + "# x y depth opacity R\n0 0 5 1 0.5\n1 0 5 1 0.25\nend")
 
@@ -134,7 +99,7 @@ test "a lone carriage return ends a comment" with scenarios {
 }
 
 test "a # inside a word is refused, as in a renderer's NaN" with scenarios {
-  with_tool(() => {
+  with_built(smoke_and_actor, () => {
     before = all_files()
     for word in ["1.#QNAN", "1.#INF", "-1.#IND00", "0.5#note"] {
       problem = "\"{word}\" isn't a number that fits in a 32-bit float"
@@ -152,10 +117,10 @@ test "a # inside a word is refused, as in a renderer's NaN" with scenarios {
 }
 
 test "a # starts a comment at the start of a line or after white space" with scenarios {
-  with_tool(() => {
+  with_no_files(() => {
     text = "#take#4\rbegin\t#marked\rrectangle 0 0 0 1\r\nchannels R G # B\r"
       + "0 1 2:4 0.5 0.25 0.125 #was 1.#INF\r0 0 5 1 1 0\rend #done\r"
-    expect run_command("build - -o b.deep", input: text) == CommandResult {}
+    build("b.deep", text)
     expect run_command("dump b.deep") == printed("""
       begin
       rectangle 0 0 0 1
@@ -169,7 +134,7 @@ test "a # starts a comment at the start of a line or after white space" with sce
 }
 
 test "a mistake in the text leaves the old file alone" with scenarios {
-  with_tool(() => {
+  with_built(smoke_and_actor, () => {
     before = read_file_bytes("smoke.deep")
     write_file("bad.txt", smoke + "\n9 9 1 1 0 0")
     expect run_command("build bad.txt -o smoke.deep")
@@ -179,7 +144,7 @@ test "a mistake in the text leaves the old file alone" with scenarios {
 }
 
 test "a build won't overwrite its text" with scenarios {
-  with_tool(() => {
+  with_built(smoke_and_actor, () => {
     expect run_command("build smoke.txt -o ./smoke.txt")
       == refused("\"./smoke.txt\": the output can't be one of the inputs")
     expect read_file("smoke.txt") == smoke
@@ -187,11 +152,13 @@ test "a build won't overwrite its text" with scenarios {
 }
 
 test "whatever fails, a build leaves the old file or the new one" with scenarios {
-  with_tool(() => check_all_or_nothing("build actor.txt -o smoke.deep", reads: ["dump smoke.deep"]))
+  with_built(smoke_and_actor, () => check_all_or_nothing("build actor.txt -o smoke.deep", reads: [
+    "dump smoke.deep",
+  ]))
 }
 
 test "a missing file, the wrong kind of file, and a wrong command line" with scenarios {
-  with_tool(() => {
+  with_built(smoke_and_actor, () => {
     expect run_command("dump x") == refused("\"x\": no such file or folder")
     expect run_command("dump smoke.txt") == refused("\"smoke.txt\": not a deep pixel file")
     expect run_command(each("", "paint", "build smoke.txt")).exit_code == 2
@@ -202,8 +169,8 @@ test "a missing file, the wrong kind of file, and a wrong command line" with sce
 // ## merge
 
 test "a character stands in the smoke" with scenarios {
-  with_tool(() => {
-    expect run_command("merge smoke.deep actor.deep -o shot.deep") == CommandResult {}
+  with_built(smoke_and_actor, () => {
+    run_quietly("merge smoke.deep actor.deep -o shot.deep")
     expect run_command("dump shot.deep") == printed("""
       begin
       rectangle 0 0 1 1
@@ -219,14 +186,14 @@ test "a character stands in the smoke" with scenarios {
 }
 
 test "rectangles at the far corners merge into a small file" with scenarios {
-  with_tool(() => {
+  with_no_files(() => {
     for name in ["2147483647", "-2147483648"] {
       text = "rectangle {name} {name} {name} {name}\nchannels\n{name} {name} 1 1"
-      expect run_command("build - -o at{name}", input: text) == CommandResult {}
+      build("at{name}", text)
     }
 
-    expect run_command("merge at2147483647 at-2147483648 -o far") == CommandResult {}
-    expect read_file_bytes("far")?.size == 112
+    run_quietly("merge at2147483647 at-2147483648 -o far")
+    expect bytes_of("far").size == 112
     expect run_command("flatten far --skip-empty").stdout.lines().size == 3
     expect run_command("dump far") == printed("""
       begin
@@ -241,7 +208,7 @@ test "rectangles at the far corners merge into a small file" with scenarios {
 }
 
 test "a merge won't overwrite an input, and needs at least one" with scenarios {
-  with_tool(() => {
+  with_built(smoke_and_actor, () => {
     expect run_command("merge smoke.deep actor.deep -o actor.deep")
       == refused("\"actor.deep\": the output can't be one of the inputs")
     expect run_command("merge -o shot.deep").exit_code == 2
@@ -249,15 +216,15 @@ test "a merge won't overwrite an input, and needs at least one" with scenarios {
 }
 
 test "whatever fails, a merge leaves the old file or the new one" with scenarios {
-  with_tool(() => {
-    expect run_command("merge smoke.deep -o shot.deep") == CommandResult {}
+  with_built(smoke_and_actor, () => {
+    run_quietly("merge smoke.deep -o shot.deep")
     check_all_or_nothing("merge smoke.deep actor.deep -o shot.deep", reads: ["dump shot.deep"])
   })
 }
 
 test "a merge beside another command acts as if one ran after the other" with scenarios {
   other = each("build smoke.txt -o actor.deep", "merge smoke.deep -o shot.deep")
-  with_tool(() => {
+  with_built(smoke_and_actor, () => {
     check_concurrent("merge smoke.deep actor.deep -o shot.deep", other, reads: ["dump shot.deep"])
   })
 }
@@ -266,7 +233,7 @@ test "a merge beside another command acts as if one ran after the other" with sc
 
 test "a pixel's layers are listed with their files, in any order of files" with scenarios {
   files = each("smoke.deep actor.deep", "actor.deep smoke.deep")
-  with_tool(() => {
+  with_built(smoke_and_actor, () => {
     expect run_command("explain 0 0 {files}") == printed("""
       pixel (0, 0) has 3 layers, from near to far
       layer  file        depth  opacity  B  G      R     showing
@@ -279,9 +246,9 @@ test "a pixel's layers are listed with their files, in any order of files" with 
 }
 
 test "a layer that's level with an opaque one is covered, but kept" with scenarios {
-  with_tool(() => {
+  with_no_files(() => {
     text = "rectangle -1 -2 0 0\nchannels R\n-1 -2 3 1 0.75\n-1 -2 3 1 0.5"
-    expect run_command("build - -o tie", input: text) == CommandResult {}
+    build("tie", text)
     expect run_command("explain -1 -2 tie") == printed("""
       pixel (-1, -2) has 2 layers, from near to far
       layer  file  depth  opacity  R     showing
@@ -294,12 +261,12 @@ test "a layer that's level with an opaque one is covered, but kept" with scenari
 
 test "ties between two files are explained and merged alike, in both orders" with scenarios {
   files = each("red blue", "blue red")
-  with_tool(() => {
+  with_no_files(() => {
     // The first pair is identical, the second differs in opacity, and the walls differ in color.
     red = "rectangle 0 0 0 0\nchannels R\n0 0 1 0.5 0\n0 0 2 0.25 0.25\n0 0 3 1 0.5"
     blue = "rectangle 0 0 1 1\nchannels B\n0 0 1 0.5 0\n0 0 2 0.5 0\n0 0 3 1 0.25\n0 0 4 1 1"
-    expect run_command("build - -o red", input: red) == CommandResult {}
-    expect run_command("build - -o blue", input: blue) == CommandResult {}
+    build("red", red)
+    build("blue", blue)
     expect run_command("explain 0 0 {files}") == printed("""
       pixel (0, 0) has 7 layers, from near to far
       layer  file  depth  opacity  B     R     showing
@@ -313,7 +280,7 @@ test "ties between two files are explained and merged alike, in both orders" wit
       flattened: opacity 1.000000, B 0.000000, R 0.109375
       """)
 
-    expect run_command("merge {files} -o tied") == CommandResult {}
+    run_quietly("merge {files} -o tied")
     expect run_command("dump tied") == printed("""
       begin
       rectangle 0 0 1 1
@@ -331,7 +298,7 @@ test "ties between two files are explained and merged alike, in both orders" wit
 }
 
 test "a pixel that's empty, and one that's outside" with scenarios {
-  with_tool(() => {
+  with_built(smoke_and_actor, () => {
     expect run_command("explain 1 1 smoke.deep actor.deep")
       == printed("pixel (1, 1) has no samples")
     expect run_command("explain 1 1 smoke.deep")
@@ -343,8 +310,8 @@ test "a pixel that's empty, and one that's outside" with scenarios {
 // ## flatten
 
 test "the table has every pixel, or just those with samples" with scenarios {
-  with_tool(() => {
-    expect run_command("merge smoke.deep actor.deep -o shot.deep") == CommandResult {}
+  with_built(smoke_and_actor, () => {
+    run_quietly("merge smoke.deep actor.deep -o shot.deep")
     filled = """
       x,y,opacity,B,G,R
       0,0,1.000000,0.500000,0.125000,0.500000
@@ -352,7 +319,7 @@ test "the table has every pixel, or just those with samples" with scenarios {
       0,1,1.000000,0.000000,0.000000,0.750000
       """
     expect run_command("flatten shot.deep --skip-empty") == printed(filled)
-    expect run_command("flatten shot.deep -o shot.csv") == CommandResult {}
+    run_quietly("flatten shot.deep -o shot.csv")
     expect read_file("shot.csv") == "{filled}\n1,1,0.000000,0.000000,0.000000,0.000000\n"
     expect run_command("flatten shot.deep -o shot.deep")
       == refused("\"shot.deep\": the output can't be one of the inputs")
@@ -360,10 +327,10 @@ test "the table has every pixel, or just those with samples" with scenarios {
 }
 
 test "the table reaches the last possible pixel" with scenarios {
-  with_tool(() => {
+  with_no_files(() => {
     last = "2147483647"
     text = "rectangle 2147483646 {last} {last} {last}\nchannels\n{last} {last} 1 1"
-    expect run_command("build - -o edge", input: text) == CommandResult {}
+    build("edge", text)
     expect run_command("flatten edge")
       == printed("x,y,opacity\n2147483646,{last},0.000000\n{last},{last},1.000000")
   })
@@ -394,18 +361,9 @@ const thick_actor = """
   4 0 1 1 1
   """
 
-// Like `with_tool`, where smoke.deep and actor.deep have thick samples.
-fn with_thick_files(scene: fn()) {
-  scenarios.run(main, autostart: false, files: [("smoke.txt", thick_smoke)], () => {
-    expect run_command("build smoke.txt -o smoke.deep") == CommandResult {}
-    expect run_command("build - -o actor.deep", input: thick_actor) == CommandResult {}
-    scene()
-  })
-}
-
 test "thick samples are merged whole, and mixed when they're flattened" with scenarios {
-  with_thick_files(() => {
-    expect run_command("merge smoke.deep actor.deep -o shot.deep") == CommandResult {}
+  with_built([("smoke", thick_smoke), ("actor", thick_actor)], () => {
+    run_quietly("merge smoke.deep actor.deep -o shot.deep")
     expect run_command("dump shot.deep") == printed("""
       begin
       rectangle 0 0 4 0
@@ -436,7 +394,7 @@ test "thick samples are merged whole, and mixed when they're flattened" with sce
 }
 
 test "smoke that runs on behind a wall is explained as cut off" with scenarios {
-  with_thick_files(() => {
+  with_built([("smoke", thick_smoke), ("actor", thick_actor)], () => {
     expect run_command("explain 0 0 actor.deep smoke.deep") == printed("""
       pixel (0, 0) has 3 layers, from near to far
       layer  file        depth  opacity  G  R     showing
@@ -449,9 +407,9 @@ test "smoke that runs on behind a wall is explained as cut off" with scenarios {
 }
 
 test "smoke that ends at a thick wall, or starts level with it" with scenarios {
-  with_tool(() => {
+  with_no_files(() => {
     text = "rectangle 0 0 0 0\nchannels\n0 0 1:5 0.5\n0 0 5:7 0.5\n0 0 5:9 1\n0 0 5:12 0.5\n0 0 6 1"
-    expect run_command("build - -o tie", input: text) == CommandResult {}
+    build("tie", text)
     expect run_command("explain 0 0 tie") == printed("""
       pixel (0, 0) has 5 layers, from near to far
       layer  file  depth  opacity  showing
@@ -469,7 +427,7 @@ test "a range that's backward or lacks an end is refused, with its line" with sc
   start = "rectangle 0 0 0 0\nchannels R\n"
   backward = start + "0 0 -20:-10 0.5 0.5\n0 0 20:10 0.5 0.5\n"
   endless = start + "0 0 1:2 0.5 0.5\n0 0 1000.00002:1000.00001 0.5 0.5\n0 0 10: 0.5 0.5\n"
-  with_tool(() => {
+  with_no_files(() => {
     expect run_command("build - -o bad.deep", input: backward)
       == refused("line 4: \"20:10\" has a back that's nearer than its front")
     expect run_command("build - -o bad.deep", input: endless)
@@ -479,12 +437,11 @@ test "a range that's backward or lacks an end is refused, with its line" with sc
 }
 
 test "a merge that discards every thick sample leaves no trace of them" with scenarios {
-  with_tool(() => {
-    expect run_command("build - -o plain", input: three_rows) == CommandResult {}
-    expect run_command("build - -o smoky", input: three_rows + "0 1 6:9 0.5 0.5")
-      == CommandResult {}
-    expect run_command("merge smoky -o merged") == CommandResult {}
-    expect read_file_bytes("merged") == read_file_bytes("plain")
+  with_no_files(() => {
+    build("plain", three_rows)
+    build("smoky", three_rows + "0 1 6:9 0.5 0.5")
+    run_quietly("merge smoky -o merged")
+    expect bytes_of("merged") == bytes_of("plain")
   })
 }
 
@@ -501,17 +458,9 @@ const misplaced = """
   1 3 16777216 1 0.5 0.5
   """
 
-// Like `with_tool`, where smoke.deep is the misplaced smoke.
-fn with_misplaced_smoke(scene: fn()) {
-  scenarios.run(main, autostart: false, files: [("smoke.txt", misplaced)], () => {
-    expect run_command("build smoke.txt -o smoke.deep") == CommandResult {}
-    scene()
-  })
-}
-
 test "a positive offset moves every sample farther" with scenarios {
-  with_misplaced_smoke(() => {
-    expect run_command("shift smoke.deep --by 2.5 -o far.deep") == CommandResult {}
+  with_built([("smoke", misplaced)], () => {
+    run_quietly("shift smoke.deep --by 2.5 -o far.deep")
     expect run_command("dump far.deep") == printed("""
       begin
       rectangle -1 0 2 3
@@ -530,8 +479,8 @@ test "a positive offset moves every sample farther" with scenarios {
 
 test "a negative offset moves every sample nearer, even a hidden one" with scenarios {
   option = each("--by -10", "--by=-10", "--by -.1e2")
-  with_misplaced_smoke(() => {
-    expect run_command("shift smoke.deep {option} -o near.deep") == CommandResult {}
+  with_built([("smoke", misplaced)], () => {
+    run_quietly("shift smoke.deep {option} -o near.deep")
     expect run_command("explain 0 0 near.deep") == printed("""
       pixel (0, 0) has 3 layers, from near to far
       layer  file       depth  opacity  G  R     showing
@@ -545,9 +494,9 @@ test "a negative offset moves every sample nearer, even a hidden one" with scena
 
 test "a shift by 0 gives the same bytes" with scenarios {
   zero = each("0", "-0", "+0.0", "-1e-99")
-  with_misplaced_smoke(() => {
-    expect run_command("shift smoke.deep --by {zero} -o same.deep") == CommandResult {}
-    expect read_file_bytes("same.deep") == read_file_bytes("smoke.deep")
+  with_built([("smoke", misplaced)], () => {
+    run_quietly("shift smoke.deep --by {zero} -o same.deep")
+    expect bytes_of("same.deep") == bytes_of("smoke.deep")
   })
 }
 
@@ -555,18 +504,18 @@ test "neither a merge nor a shift keeps an empty row, even a shift by 0" with sc
   command = each("merge", "shift --by 0", "shift --by 1")
   hex = "4445455050495831000000000000000000000000000000005265c18a4c"
     + "000000001cdf4421000000001d0000000000000095e26b9c2500000000000000"
-  with_tool(() => {
+  with_no_files(() => {
     write_file("foreign", codec.from_hex(hex) else panic("it's hexadecimal"))
-    expect run_command("{command} foreign -o out") == CommandResult {}
-    expect read_file_bytes("out")?.size == 41
+    run_quietly("{command} foreign -o out")
+    expect bytes_of("out").size == 41
     expect_dump_builds_again("out")
   })
 }
 
 // The offset rounds to 1, which makes the sum a half. Unrounded, it would give 16777218.
 test "an offset is rounded before it's added" with scenarios {
-  with_misplaced_smoke(() => {
-    expect run_command("shift smoke.deep --by 1.00000001 -o far.deep") == CommandResult {}
+  with_built([("smoke", misplaced)], () => {
+    run_quietly("shift smoke.deep --by 1.00000001 -o far.deep")
     expect run_command("dump far.deep").stdout.contains("\n1 3 16777216 1 ")
   })
 }
@@ -574,7 +523,7 @@ test "an offset is rounded before it's added" with scenarios {
 test "an offset that's missing, or isn't one 32-bit number, is a wrong command line"
     with scenarios {
   words = ["", "1e39", "-1e39", "nan", "inf", "1:2", "1:1", "1,5", "0x10", "far", "1 2"]
-  with_misplaced_smoke(() => {
+  with_built([("smoke", misplaced)], () => {
     for option in words.map(word => "--by {word}") + ["--by=", ""] {
       ended = run_command("shift smoke.deep {option} -o bad.deep")
       expect ended.exit_code == 2 and ended.stdout == ""
@@ -584,9 +533,9 @@ test "an offset that's missing, or isn't one 32-bit number, is a wrong command l
 }
 
 test "a sum that's too large names its pixel, and leaves every file as it was" with scenarios {
-  with_tool(() => {
+  with_built(smoke_and_actor, () => {
     sky = "rectangle 0 0 3 1\nchannels B\n0 0 5 1 1\n3 0 1:3e38 0.5 0.5\n1 1 3e38 1 1\n"
-    expect run_command("build - -o sky.deep", input: sky) == CommandResult {}
+    build("sky.deep", sky)
     if each(true, false) { write_file("bad.deep", "an old output") }
     before = all_files()
     expect run_command("shift sky.deep --by 1e38 -o bad.deep")
@@ -599,33 +548,33 @@ test "depths that a shift rounds together are stored as a build would store them
   start = "rectangle 0 0 1 0\nchannels\n"
   near = start + "0 0 1 1\n0 0 1.00001 0.5\n1 0 1:1.00001 0.5"
   far = start + "0 0 1001 0.5\n0 0 1001 1\n1 0 1001 0.5"
-  with_tool(() => {
-    expect run_command("build - -o near", input: near) == CommandResult {}
-    expect run_command("build - -o far", input: far) == CommandResult {}
-    expect run_command("shift near --by 1000 -o shifted") == CommandResult {}
-    expect read_file_bytes("shifted") == read_file_bytes("far")
+  with_no_files(() => {
+    build("near", near)
+    build("far", far)
+    run_quietly("shift near --by 1000 -o shifted")
+    expect bytes_of("shifted") == bytes_of("far")
   })
 }
 
 test "a shift says nothing when a tie makes one solid replace another" with scenarios {
-  with_tool(() => {
+  with_no_files(() => {
     text = "rectangle 0 0 0 0\nchannels G R\n0 0 1 1 1 0\n0 0 1.00001 1 0 1"
-    expect run_command("build - -o near", input: text) == CommandResult {}
-    expect run_command("shift near --by 1000 -o far") == CommandResult {}
+    build("near", text)
+    run_quietly("shift near --by 1000 -o far")
     expect run_command("flatten far") == printed("x,y,opacity,G,R\n0,0,1.000000,0.000000,1.000000")
   })
 }
 
 test "the last of a repeated option wins" with scenarios {
-  with_tool(() => {
-    expect run_command("shift smoke.deep --by 2 -o once") == CommandResult {}
-    expect run_command("shift smoke.deep --by 1 --by 2 -o first -o last") == CommandResult {}
-    expect read_file_bytes("last") == read_file_bytes("once") and read_file_bytes("first") is none
+  with_built(smoke_and_actor, () => {
+    run_quietly("shift smoke.deep --by 2 -o once")
+    run_quietly("shift smoke.deep --by 1 --by 2 -o first -o last")
+    expect bytes_of("last") == bytes_of("once") and read_file_bytes("first") is none
   })
 }
 
 test "a shift won't overwrite its input, which has to be a deep file" with scenarios {
-  with_tool(() => {
+  with_built(smoke_and_actor, () => {
     before = all_files()
     expect run_command("shift smoke.deep --by 1 -o ./smoke.deep")
       == refused("\"./smoke.deep\": the output can't be one of the inputs")
@@ -637,20 +586,20 @@ test "a shift won't overwrite its input, which has to be a deep file" with scena
 }
 
 test "whatever fails, a shift leaves the old file or the new one" with scenarios {
-  with_tool(() => {
+  with_built(smoke_and_actor, () => {
     check_all_or_nothing("shift actor.deep --by 1 -o smoke.deep", reads: ["dump smoke.deep"])
   })
 }
 
 test "a shift beside another command acts as if one ran after the other" with scenarios {
   other = each("build smoke.txt -o actor.deep", "shift smoke.deep --by 2 -o shot.deep")
-  with_tool(() => {
+  with_built(smoke_and_actor, () => {
     check_concurrent("shift actor.deep --by 1 -o shot.deep", other, reads: ["dump shot.deep"])
   })
 }
 
 test "the help lists shift and its offset" with scenarios {
-  with_tool(() => {
+  with_no_files(() => {
     expect run_command("--help").stdout.contains("shift FILE")
     expect run_command("shift --help").stdout.contains("--by OFFSET")
   })
@@ -658,19 +607,17 @@ test "the help lists shift and its offset" with scenarios {
 
 // ## When a command fails
 
-fn all_files() -> Map<Text, List<u8>> { main_host().edit_disk(disk => copy disk.files) }
-
 test "whatever fails, flatten leaves the old table or the new one" with scenarios {
-  with_tool(() => {
+  with_built(smoke_and_actor, () => {
     if each(true, false) { write_file("shot.csv", "an old table") }
     check_all_or_nothing("flatten actor.deep -o shot.csv")
   })
 }
 
 test "a table that takes several writes is saved all or nothing too" with scenarios {
-  with_tool(() => {
+  with_no_files(() => {
     text = "rectangle 0 0 4999 1\nchannels R\n4999 1 1 1 1"
-    expect run_command("build - -o wide", input: text) == CommandResult {}
+    build("wide", text)
     write_file("wide.csv", "an old table")
     check_all_or_nothing("flatten wide -o wide.csv")
   })
@@ -685,7 +632,7 @@ const saving_commands = [
 
 test "a full disk is reported, and leaves every file as it was" with scenarios {
   command = each(saving_commands)
-  with_tool(() => {
+  with_built(smoke_and_actor, () => {
     if each(true, false) { write_file("shot", "an old output") }
     main_host().edit_disk(disk => { disk.free_bytes = 20 })
     before = all_files()
@@ -697,8 +644,8 @@ test "a full disk is reported, and leaves every file as it was" with scenarios {
 test "a command that's asked to stop does so, and leaves no unfinished file" with scenarios {
   command = "{each(saving_commands)} -o shot"
   signal: unix.SignalKind = each(:int, :term, :hup)
-  with_tool(() => {
-    expect run_command(command) == CommandResult {}
+  with_built(smoke_and_actor, () => {
+    run_quietly(command)
     finished = all_files()
     for operation in 1..=60 {
       write_file("shot", "an old output")
@@ -718,7 +665,7 @@ test "a command that's asked to stop does so, and leaves no unfinished file" wit
 
 // Flips a bit of the last number in the row that the file's table lists at `index`.
 fn damage_row(path: Str, index: Int) {
-  var contents = read_file_bytes(path) else panic("it was just built")
+  var contents = bytes_of(path)
   table_start = Int(contents.load_le64(contents.size - 8))
   next_entry = table_start + 12 * (index + 1)
   is_last = next_entry == contents.size - 12
@@ -735,7 +682,7 @@ test "damage in the last row stops a command, and leaves every file as it was" w
     "flatten actor.deep --skip-empty -o shot",
     "explain 0 1 smoke.deep actor.deep",
   )
-  with_tool(() => {
+  with_built(smoke_and_actor, () => {
     damage_row("actor.deep", 1)
     if each(true, false) { write_file("shot", "an old output") }
     before = all_files()
@@ -747,7 +694,7 @@ test "damage in the last row stops a command, and leaves every file as it was" w
 
 test "a command that's printing fails at a damaged row, and prints none of it" with scenarios {
   command = each("dump", "flatten")
-  with_tool(() => {
+  with_built(smoke_and_actor, () => {
     whole = run_command("{command} actor.deep").stdout
     damage_row("actor.deep", 1)
     ended = run_command("{command} actor.deep")
@@ -759,18 +706,9 @@ test "a command that's printing fails at a damaged row, and prints none of it" w
 
 // ## When a dump is cut short
 
-const three_rows = "rectangle 0 0 0 2\nchannels R\n0 0 5 1 0.125\n0 1 5 1 0.25\n0 2 5 1 0.75\n"
-
-fn expect_cut_short(text: Str) {
-  before = all_files()
-  ended = run_command("build - -o a.deep", input: text)
-  expect ended.exit_code == 1 and ended.stdout == "" and ended.stderr.contains("cut short")
-  expect all_files() == before
-}
-
 test "a dump that stopped at a damaged row isn't built over its file" with scenarios {
-  with_tool(() => {
-    expect run_command("build - -o a.deep", input: three_rows) == CommandResult {}
+  with_built(smoke_and_actor, () => {
+    build("a.deep", three_rows)
     damage_row("a.deep", 1)
     dumped = run_command("dump a.deep")
     expect dumped.exit_code == 1
@@ -780,20 +718,20 @@ test "a dump that stopped at a damaged row isn't built over its file" with scena
 }
 
 test "a dump that has lost its last two bytes isn't built" with scenarios {
-  with_tool(() => {
-    expect run_command("build - -o a.deep", input: three_rows) == CommandResult {}
+  with_built(smoke_and_actor, () => {
+    build("a.deep", three_rows)
     text = run_command("dump a.deep").stdout
     expect_cut_short(text[..text.size - 2])
   })
 }
 
 // The text has to build to the whole file, or else be refused with no file changed.
-fn expect_whole_or_refused(text: Str, whole: List<u8>?) {
+fn expect_whole_or_refused(text: Str, whole: [u8]) {
   write_file("out", "an old output")
   before = all_files()
   ended = run_command("build - -o out", input: text)
   if ended.exit_code == 0 {
-    expect read_file_bytes("out") == whole
+    expect bytes_of("out") == whole
   } else {
     expect ended.exit_code == 1 and all_files() == before
   }
@@ -803,12 +741,12 @@ type Mishap = killed | read_fails | input_is_emptied
 
 test "a dump that's stopped at any point builds to its whole file or is refused" with scenarios {
   mishap = each(Mishap.all)
-  with_tool(() => {
-    expect run_command("build - -o a.deep", input: three_rows) == CommandResult {}
-    whole = read_file_bytes("a.deep")
+  with_built(smoke_and_actor, () => {
+    build("a.deep", three_rows)
+    whole = bytes_of("a.deep")
     var operation = 1, stops = 0
     loop {
-      write_file("in", whole else panic("it was just built"))
+      write_file("in", whole)
       running = start_command("dump in")
       (exit_code, some(_)) = sim.pause_at_file_operation(
         operation,
@@ -832,8 +770,8 @@ test "a dump that's stopped at any point builds to its whole file or is refused"
 
 test "a dump of a file with any row damaged is refused" with scenarios {
   index = each(0..3)
-  with_tool(() => {
-    expect run_command("build - -o a.deep", input: three_rows) == CommandResult {}
+  with_built(smoke_and_actor, () => {
+    build("a.deep", three_rows)
     damage_row("a.deep", index)
     expect_cut_short(run_command("dump a.deep").stdout)
   })
@@ -850,8 +788,8 @@ fn take_text(red: Int, bottom: Int) -> Text {
 // Returns the input that gives this text to the command.
 fn input_for(command: Str, text: Str) -> List<u8> {
   if command.starts_with("build") { return text.bytes }
-  expect run_command("build - -o take", input: text) == CommandResult {}
-  read_file_bytes("take") else panic("it was just built")
+  build("take", text)
+  bytes_of("take")
 }
 
 // Writes over the file in place, as `cp` does.
@@ -886,7 +824,7 @@ test "a command uses one take of a rewritten input, or says that it changed" wit
   // A disk with a coarse clock may keep the time, and then only the size shows the change.
   (first_bottom, retake_bottom, keeps_time) =
     each((1, 1, false), (1, 2, false), (1, 2, true), (2, 1, true))
-  with_tool(() => {
+  with_built(smoke_and_actor, () => {
     // Each row that both takes have is in the same place in both.
     first = input_for(command, take_text(red: 1, bottom: first_bottom))
     retake = input_for(command, take_text(red: 2, bottom: retake_bottom))
@@ -1022,27 +960,21 @@ fn merged_text(elements: [Element]) -> Text {
     + "end\n"
 }
 
-// Runs a test's commands on a machine where the elements have been built as a, b and c.
-fn with_elements(elements: [Element; 3], scene: fn()) {
-  scenarios.run(main, autostart: false, () => {
-    for i, name in ["a", "b", "c"] {
-      expect run_command("build - -o {name}", input: elements[i].text()) == CommandResult {}
-    }
-
-    scene()
-  })
+// The elements as images named a, b and c.
+fn images_of(elements: [Element; 3]) -> List<(Text, Text)> {
+  [("a", elements[0].text()), ("b", elements[1].text()), ("c", elements[2].text())]
 }
 
 test "a merge matches the model, in any order and in stages" (drawn: [Element; 3]) with scenarios {
   elements = thick_or_not(drawn)
-  with_elements(elements, () => {
-    expect run_command("merge a b c -o shot") == CommandResult {}
+  with_built(images_of(elements), () => {
+    run_quietly("merge a.deep b.deep c.deep -o shot")
     expect run_command("dump shot") == CommandResult { stdout: merged_text(elements) }
 
-    expect run_command("merge c a -o ca") == CommandResult {}
-    for inputs in ["c b a", "b c a", "b ca", "shot"] {
-      expect run_command("merge {inputs} -o again") == CommandResult {}
-      expect read_file_bytes("again") == read_file_bytes("shot")
+    run_quietly("merge c.deep a.deep -o ca")
+    for inputs in ["c.deep b.deep a.deep", "b.deep c.deep a.deep", "b.deep ca", "shot"] {
+      run_quietly("merge {inputs} -o again")
+      expect bytes_of("again") == bytes_of("shot")
     }
   })
 }
@@ -1054,11 +986,11 @@ test "a shift gives the bytes of building with each depth moved" (element: Eleme
     (x, y, (front + offset, back + offset), halves, color)
   })
 
-  with_tool(() => {
-    expect run_command("build - -o a", input: element.text()) == CommandResult {}
-    expect run_command("build - -o moved", input: element.text_with(lines)) == CommandResult {}
-    expect run_command("shift a --by {offset} -o shifted") == CommandResult {}
-    expect read_file_bytes("shifted") == read_file_bytes("moved")
+  with_no_files(() => {
+    build("a", element.text())
+    build("moved", element.text_with(lines))
+    run_quietly("shift a --by {offset} -o shifted")
+    expect bytes_of("shifted") == bytes_of("moved")
   })
 }
 
@@ -1066,18 +998,18 @@ test "what's written builds again from its dump, however its input was stored" (
   elements: [Element; 3],
   extra_rows: List<Coordinate>,
 ) with scenarios {
-  command = each("merge", "merge b c", "shift --by 0", "shift --by 16777216")
+  command = each("merge", "merge b.deep c.deep", "shift --by 0", "shift --by 16777216")
   Edges { top, bottom, .. } = edges_of([elements[0]])
   ys = extra_rows.filter(y => top <= y <= bottom).map(y => i32(y))
-  with_elements(elements, () => {
-    built = read_file_bytes("a") else panic("it was just built")
-    write_file("foreign", deep_file.from_elsewhere(built, ys))
+  with_built(images_of(elements), () => {
+    built = bytes_of("a.deep")
+    write_file("foreign.deep", deep_file.from_elsewhere(built, ys))
     for input in ["a", "foreign"] {
-      expect run_command("{command} {input} -o {input}.out") == CommandResult {}
+      run_quietly("{command} {input}.deep -o {input}.out")
       expect_dump_builds_again("{input}.out")
     }
 
-    expect read_file_bytes("foreign.out") == read_file_bytes("a.out")
+    expect bytes_of("foreign.out") == bytes_of("a.out")
   })
 }
 
@@ -1086,14 +1018,14 @@ test "a dump that's cut at any byte builds to its whole file or is refused" (ele
     with scenarios {
   set_time_limit(120s)
   text = element.text().replace("B", "begin").replace("G", "end").replace("R", "ending")
-  with_tool(() => {
-    expect run_command("build - -o a.deep", input: text) == CommandResult {}
-    whole = read_file_bytes("a.deep")
+  with_built(smoke_and_actor, () => {
+    build("a.deep", text)
+    whole = bytes_of("a.deep")
     dumped = run_command("dump a.deep").stdout
     for size in 0..dumped.size { expect_whole_or_refused(dumped[..size], whole) }
 
-    expect run_command("build - -o again.deep", input: dumped) == CommandResult {}
-    expect read_file_bytes("again.deep") == whole
+    build("again.deep", dumped)
+    expect bytes_of("again.deep") == whole
   })
 }
 
@@ -1169,8 +1101,8 @@ fn expect_line(found: Str, expected: Str, pixel: [Line]) {
 test "a merged table matches painting every sample" (drawn: [Element; 3]) with scenarios {
   elements = thick_or_not(drawn)
   Edges { left, top, right, bottom } = edges_of(elements)
-  with_elements(elements, () => {
-    expect run_command("merge a b c -o shot") == CommandResult {}
+  with_built(images_of(elements), () => {
+    run_quietly("merge a.deep b.deep c.deep -o shot")
     ended = run_command("flatten shot")
     lines = ended.stdout.lines()
     expect ended == printed(lines.join("\n"))
@@ -1198,7 +1130,7 @@ fn remark_in_front(line: Line, lines: [Line]) -> Text {
 // The lines that explain a pixel, with one space between words.
 fn explanation(elements: [Element], x: Int, y: Int) -> List<Text> {
   var layers = List<(Line, Text)>()
-  for i, name in ["a", "b", "c"] {
+  for i, name in ["a.deep", "b.deep", "c.deep"] {
     for line in elements[i].lines() {
       if line.0 == x and line.1 == y { layers.push((line, name)) }
     }
@@ -1237,17 +1169,17 @@ test "every pixel is explained as the model says, in either order" (drawn: [Elem
     with scenarios {
   elements = thick_or_not(drawn)
   Edges { left, top, right, bottom } = edges_of(elements)
-  with_elements(elements, () => {
+  with_built(images_of(elements), () => {
     for y in top..=bottom {
       for x in left..=right {
-        explained = run_command("explain {x} {y} a b c")
+        explained = run_command("explain {x} {y} a.deep b.deep c.deep")
         expect explained.exit_code == 0
         found = explained.stdout.lines().map(line => line.words().list().join(" "))
         expected = explanation(elements, x, y)
         expect found.size == expected.size
         pixel = lines_at(elements, x, y)
         for i, line in found { expect_line(line, expected[i], pixel) }
-        expect run_command("explain {x} {y} c b a") == explained
+        expect run_command("explain {x} {y} c.deep b.deep a.deep") == explained
       }
     }
   })
@@ -1255,13 +1187,13 @@ test "every pixel is explained as the model says, in either order" (drawn: [Elem
 
 test "the last line of explain has just the numbers that flatten prints" (drawn: [Element; 3])
     with scenarios {
-  with_elements(drawn, () => {
-    expect run_command("merge a b c -o shot") == CommandResult {}
+  with_built(images_of(drawn), () => {
+    run_quietly("merge a.deep b.deep c.deep -o shot")
     table = run_command("flatten shot --skip-empty").stdout
     lines = table.lines().map(line => line.split(',').list())
     for cells in lines[1..] {
       named = List.filled_by(cells.size, i => "{lines[0][i]} {cells[i]}")
-      expect run_command("explain {cells[0]} {cells[1]} a b c").stdout
+      expect run_command("explain {cells[0]} {cells[1]} a.deep b.deep c.deep").stdout
         .ends_with("flattened: {named[2..].join(", ")}\n")
     }
   })
@@ -1285,7 +1217,7 @@ fn cost_of_smoke(command: Str, x: Int, thickness: Int, wall_file: Str, channel_c
         for depth in 0..size { text += "{x} 0 {depth}:{depth + thickness} 0.5{color}\n" }
       }
 
-      expect run_command("build - -o {name}", input: text) == CommandResult {}
+      build("{name}", text)
     }
 
     sim.bytes_allocated(() => { expect run_command(command).exit_code == 0 })
@@ -1303,7 +1235,7 @@ test "a sample that isn't used costs the same beside any number of channels" (
   x = if is_on_left { -1 } else { 1 }
   files = [0, 1, 2].map(i => ["smoke", "card", "crowd"][(first_file + i) % 3])
   command = "{each("merge -o shot", "explain 0 0")} {files.join(" ")}"
-  scenarios.run(main, autostart: false, () => {
+  with_no_files(() => {
     costs = [1, 200].map(count => cost_of_smoke(command, x, thickness, files[wall_file], count))
 
     // Giving the smoke those channels would take four times this much.

@@ -1,0 +1,73 @@
+// What the tests in this folder share. They all run the real main on a simulated machine.
+import server/scenarios { CommandResult, main_host, read_file_bytes, run_command, write_file }
+import /src/main as program
+
+// ## Images
+
+pub const smoke = """
+  rectangle 0 0 1 0
+  channels R G
+  0 0 8 0.5 0.25 0.25
+  0 0 2 0.5 0.25 0.125
+  1 0 5 0.25 0.125 0.125
+  """
+
+const actor = """
+  rectangle 0 0 0 1
+  channels R B
+  0 0 5 1 0.5 1
+  0 1 5 1 0.75 0
+  0 1 6 0.5 0 0.5
+  """
+
+pub const smoke_and_actor: List<(Text, Text)> = [("smoke", smoke), ("actor", actor)]
+
+pub const three_rows = "rectangle 0 0 0 2\nchannels R\n0 0 5 1 0.125\n0 1 5 1 0.25\n0 2 5 1 0.75\n"
+
+// ## Machines
+
+pub fn with_no_files(scene: fn()) { scenarios.run(program.main, autostart: false, scene) }
+
+// Each image is a name and a text. The machine starts with NAME.txt, and NAME.deep built from it.
+pub fn with_built(images: [(Text, Text)], scene: fn()) {
+  with_no_files(() => {
+    for (name, text) in images {
+      write_file("{name}.txt", text)
+      run_quietly("build {name}.txt -o {name}.deep")
+    }
+
+    scene()
+  })
+}
+
+pub fn all_files() -> Map<Text, List<u8>> { main_host().edit_disk(disk => copy disk.files) }
+
+pub fn bytes_of(path: Str) -> List<u8> { read_file_bytes(path) else panic("{path} is missing") }
+
+// ## Commands
+
+// The command has to succeed, and print nothing.
+pub fn run_quietly(command: Str, input: Str = "") {
+  expect run_command(command, input) == CommandResult {}
+}
+
+pub fn build(path: Str, text: Str) { run_quietly("build - -o {path}", input: text) }
+
+pub fn printed(lines: Str) -> CommandResult { CommandResult { stdout: "{lines}\n" } }
+
+pub fn refused(message: Str) -> CommandResult {
+  CommandResult { exit_code: 1, stderr: "deepmerge: {message}\n" }
+}
+
+pub fn expect_dump_builds_again(path: Str) {
+  build("again.deep", run_command("dump {path}").stdout)
+  expect bytes_of("again.deep") == bytes_of(path)
+}
+
+// Building the text as a.deep has to be refused as cut short, with no file changed.
+pub fn expect_cut_short(text: Str) {
+  before = all_files()
+  ended = run_command("build - -o a.deep", input: text)
+  expect ended.exit_code == 1 and ended.stdout == "" and ended.stderr.contains("cut short")
+  expect all_files() == before
+}
