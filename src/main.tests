@@ -950,32 +950,51 @@ fn edges_of(elements: [Element]) -> Edges {
 
 fn Edges.line(self) -> Text { "rectangle {@left} {@top} {@right} {@bottom}\n" }
 
-// x, y, the front and back, opacity in halves, and the colors in quarters.
-type Line = (Int, Int, (Int, Int), Int, [Int; 3])
+// One sample's line of text. Lines are ordered by their fields, from first to last.
+data Line { x: Int, y: Int, front: Int, back: Int, halves_opaque: Int, quarters: [Int; 3] }
+
+Line is Ordered
+
+fn Line.is_at(self, x: Int, y: Int) -> Bool { @x == x and @y == y }
+
+fn Line.is_point(self) -> Bool { @front == @back }
+
+fn Line.is_opaque(self) -> Bool { @halves_opaque == 2 }
+
+fn Line.opacity(self) -> F64 { F64(@halves_opaque) / 2.0 }
+
+fn Line.color(self, channel: Int) -> F64 { F64(@quarters[channel]) / 4.0 }
 
 const channel_names = ["B", "G", "R"]
 
 fn Element.lines(self) -> List<Line> {
   Edges { left, top, right, bottom } = edges_of([self])
   @drawn.map(sample => {
-    var color = [0; 3]
+    var quarters = [0; 3]
     for i in 0..3 {
-      if @has_channel[i] { color[i] = sample.quarters[i] }
+      if @has_channel[i] { quarters[i] = sample.quarters[i] }
     }
 
-    x = Int(sample.x).clamp(left, right)
-    y = Int(sample.y).clamp(top, bottom)
     front = sample.front - 1
-    (x, y, (front, front + sample.thickness), sample.halves_opaque, color)
+    Line {
+      x: Int(sample.x).clamp(left, right),
+      y: Int(sample.y).clamp(top, bottom),
+      front,
+      back: front + sample.thickness,
+      halves_opaque: sample.halves_opaque,
+      quarters,
+    }
   })
 }
 
-fn line_text(line: Line, channels: [Int]) -> Text {
-  (x, y, (front, back), halves, color) = line
-  depth = if front == back { "{front}" } else { "{front}:{back}" }
-  "{x} {y} {depth} {F64(halves) / 2.0}"
-    + channels.map(i => " {F64(color[i]) / 4.0}").join("")
-    + "\n"
+// The depth, the opacity and the colors in these channels.
+fn Line.values(self, channels: [Int]) -> Text {
+  depth = if @is_point() { "{@front}" } else { "{@front}:{@back}" }
+  "{depth} {@opacity()}" + channels.map(i => " {@color(i)}").join("")
+}
+
+fn lines_text(lines: [Line], channels: [Int]) -> Text {
+  lines.map(line => "{line.x} {line.y} {line.values(channels)}\n").join("")
 }
 
 fn names_text(channels: [Int]) -> Text { channels.map(i => " {channel_names[i]}").join("") }
@@ -985,9 +1004,7 @@ fn Element.text(self) -> Text { @text_with(@lines()) }
 // The channels are listed backward, to see that they're matched by name.
 fn Element.text_with(self, lines: [Line]) -> Text {
   channels = [2, 1, 0].filter(i => @has_channel[i])
-  edges_of([self]).line()
-    + "channels{names_text(channels)}\n"
-    + lines.map(line => line_text(line, channels)).join("")
+  edges_of([self]).line() + "channels{names_text(channels)}\n" + lines_text(lines, channels)
 }
 
 fn channels_of(elements: [Element]) -> List<Int> {
@@ -995,7 +1012,7 @@ fn channels_of(elements: [Element]) -> List<Int> {
 }
 
 fn is_discarded(line: Line, all: [Line]) -> Bool {
-  all.any(wall => wall.0 == line.0 and wall.1 == line.1 and wall.3 == 2 and wall.2.0 < line.2.0)
+  all.any(wall => wall.is_at(line.x, line.y) and wall.is_opaque() and wall.front < line.front)
 }
 
 fn merged_text(elements: [Element]) -> Text {
@@ -1006,7 +1023,7 @@ fn merged_text(elements: [Element]) -> Text {
   "begin\n"
     + edges_of(elements).line()
     + "channels{names_text(channels)}\n# x y depth opacity{names_text(channels)}\n"
-    + kept.sorted_by(line => (line.1, line)).map(line => line_text(line, channels)).join("")
+    + lines_text(kept.sorted_by(line => (line.y, line)), channels)
     + "end\n"
 }
 
@@ -1032,8 +1049,8 @@ test "a merge matches the model, in any order and in stages" (drawn: [Element; 3
 // Beyond 16777216 only even numbers are floats, so the large offsets make ties and thin out ranges.
 test "a shift gives the bytes of building with each depth moved" (element: Element) with scenarios {
   offset = each(0, -1, 16_777_216, -16_777_218)
-  lines = element.lines().map(((x, y, (front, back), halves, color)) => {
-    (x, y, (front + offset, back + offset), halves, color)
+  lines = element.lines().map(line => {
+    Line { ..line, front: line.front + offset, back: line.back + offset }
   })
 
   with_no_files(() => {
@@ -1080,50 +1097,55 @@ test "a dump that's cut at any byte builds to its whole file or is refused" (ele
 }
 
 fn lines_at(elements: [Element], x: Int, y: Int) -> List<Line> {
-  elements.flat_map(element => element.lines()).filter(line => line.0 == x and line.1 == y).sorted()
+  elements.flat_map(element => element.lines()).filter(line => line.is_at(x, y)).sorted()
 }
 
-// The opacity and color of the stretch from `depth` to the next whole depth.
-fn stretch(lines: [Line], colors: [F64], depth: Int) -> (F64, F64) {
+data Coat { opacity: F64, color: F64 }
+
+// The stretch from `depth` to the next whole depth.
+fn stretch(lines: [Line], colors: [F64], depth: Int) -> Coat {
   var density = 0.0, light = 0.0
-  for at, (_, _, (front, back), halves, _) in lines {
-    if halves == 2 or not (front <= depth < back) { continue }
-    a = F64(halves) / 2.0
+  for at, line in lines {
+    if line.is_opaque() or not (line.front <= depth < line.back) { continue }
+    length = F64(line.back - line.front)
+    a = line.opacity()
     d = -(1.0 - a).ln()
-    density += d / F64(back - front)
-    light += (if a == 0.0 { colors[at] } else { colors[at] * d / a }) / F64(back - front)
+    density += d / length
+    light += (if a == 0.0 { colors[at] } else { colors[at] * d / a }) / length
   }
 
   opacity = 1.0 - (-density).exp()
-  (opacity, if density == 0.0 { light } else { light * opacity / density })
+  Coat { opacity, color: if density == 0.0 { light } else { light * opacity / density } }
 }
 
 // Returns a pixel's opacity and color, if its lines had these colors. It paints from far to near,
 // which is the opposite way to the program, and discards nothing.
-fn paint(lines: [Line], colors: [F64]) -> (F64, F64) {
-  var coats = List<(F64, F64)>()
+fn paint(lines: [Line], colors: [F64]) -> Coat {
+  var coats = List<Coat>()
   for depth in -1..=3 {
-    for at, (_, _, (front, back), halves, _) in lines {
-      if front == depth and (back == front or halves == 2) {
-        coats.push((F64(halves) / 2.0, colors[at]))
+    for at, line in lines {
+      if line.front == depth and (line.is_point() or line.is_opaque()) {
+        coats.push(Coat { opacity: line.opacity(), color: colors[at] })
       }
     }
 
     coats.push(stretch(lines, colors, depth))
   }
 
-  var total = (0.0, 0.0)
-  for (opacity, color) in reverse coats {
-    total = (opacity + (1.0 - opacity) * total.0, color + (1.0 - opacity) * total.1)
+  var total = Coat { opacity: 0.0, color: 0.0 }
+  for coat in reverse coats {
+    total.opacity = coat.opacity + (1.0 - coat.opacity) * total.opacity
+    total.color = coat.color + (1.0 - coat.opacity) * total.color
   }
 
   total
 }
 
+// Returns the pixel's opacity, and then its color in each channel.
 fn painted(elements: [Element], x: Int, y: Int) -> List<F64> {
   lines = lines_at(elements, x, y)
-  totals = [0, 1, 2].map(i => paint(lines, lines.map(line => F64(line.4[i]) / 4.0)))
-  [totals[0].0] + channels_of(elements).map(i => totals[i].1)
+  totals = [0, 1, 2].map(i => paint(lines, lines.map(line => line.color(i))))
+  [totals[0].opacity] + channels_of(elements).map(i => totals[i].color)
 }
 
 fn millionths(word: Str) -> Int? {
@@ -1134,7 +1156,7 @@ fn millionths(word: Str) -> Int? {
 // What's printed of a pixel has to match exactly, unless it has a thick sample. Then logarithms
 // come into it, so a number with six places may be 0.000001 out.
 fn expect_line(found: Str, expected: Str, pixel: [Line]) {
-  if pixel.all(line => line.2.0 == line.2.1) { expect found == expected }
+  if pixel.all(line => line.is_point()) { expect found == expected }
 
   found_words = found.replace(",", " , ").words().map(word => copy word)
   expected_words = expected.replace(",", " , ").words().map(word => copy word)
@@ -1172,8 +1194,8 @@ test "a merged table matches painting every sample" (drawn: [Element; 3]) with s
 }
 
 fn remark_in_front(line: Line, lines: [Line]) -> Text {
-  wall = lines.find_where(other => other.3 == 2) else return ""
-  if line.2.1 <= lines[wall].2.0 { return "" }
+  wall = lines.find_where(other => other.is_opaque()) else return ""
+  if line.back <= lines[wall].front { return "" }
   " cut off by layer {wall + 1}, but a merge keeps it whole"
 }
 
@@ -1182,13 +1204,13 @@ fn explanation(elements: [Element], x: Int, y: Int) -> List<Text> {
   var layers = List<(Line, Text)>()
   for i, name in ["a.deep", "b.deep", "c.deep"] {
     for line in elements[i].lines() {
-      if line.0 == x and line.1 == y { layers.push((line, name)) }
+      if line.is_at(x, y) { layers.push((line, name)) }
     }
   }
 
   if layers.is_empty() { return ["pixel ({x}, {y}) has no samples"] }
   layers.sort()
-  lines = layers.map(layer => layer.0)
+  lines = layers.map(((line, _)) => line)
   channels = channels_of(elements)
   var expected: List<Text> = [
     "pixel ({x}, {y}) has {lines.size.with_noun("layer", "layers")}, from near to far",
@@ -1196,17 +1218,16 @@ fn explanation(elements: [Element], x: Int, y: Int) -> List<Text> {
   ]
 
   for at, (line, name) in layers {
-    values = line_text(line, channels).words().list()[2..].join(" ")
-    wall = lines[..at].find_where(nearer => nearer.3 == 2)
-    showing = paint(lines, List.filled_by(lines.size, i => if i == at { 1.0 } else { 0.0 })).1
+    wall = lines[..at].find_where(nearer => nearer.is_opaque())
+    showing = paint(lines, List.filled_by(lines.size, i => if i == at { 1.0 } else { 0.0 })).color
     remark = match (wall, is_discarded(line, lines)) {
-      (none, _) => if line.3 == 2 { " opaque" } else { remark_in_front(line, lines) }
+      (none, _) => if line.is_opaque() { " opaque" } else { remark_in_front(line, lines) }
       (some(first), true) => " hidden by layer {first + 1}, so a merge discards it"
       (some(first), false) =>
         " covered by layer {first + 1}, but level with it, so a merge keeps it"
     }
 
-    expected.push("{at + 1} {name} {values} {showing.to_fixed(6)}{remark}")
+    expected.push("{at + 1} {name} {line.values(channels)} {showing.to_fixed(6)}{remark}")
   }
 
   totals = painted(elements, x, y).map(value => value.to_fixed(6))
