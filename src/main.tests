@@ -6,13 +6,14 @@ import system
 import tasks
 import unix
 import server/scenarios {
-  CommandResult, main_host, check_all_or_nothing, check_concurrent, read_file, read_file_bytes,
+  CommandResult, check_all_or_nothing, check_concurrent, main_host, read_file, read_file_bytes,
   run_command, start_command, write_file,
 }
 import ./end_to_end/helpers {
   all_files, build, bytes_of, expect_cut_short, expect_dump_builds_again, printed, refused,
   run_quietly, smoke, smoke_and_actor, three_rows, with_built, with_no_files,
 }
+import ./end_to_end/model { Element, Few, text_of }
 
 test "two elements are built, explained, merged and flattened" with scenarios {
   wisps = """
@@ -905,186 +906,11 @@ test "a command uses one take of a rewritten input, or says that it changed" wit
   })
 }
 
-// ## A plain model
-// It works in whole quarters and uses none of the program's code. With so few values, samples often
-// share a pixel and tie.
-
-type Few = Int where 0 <= it <= 2
-type Coordinate = Int where -2 <= it <= 2
-
-data Drawn {
-  x: Coordinate,
-  y: Coordinate,
-  front: Few,
-  thickness: Few,
-  halves_opaque: Few,
-  quarters: [Few; 3],
-}
-
-// The rectangle lies between any two corners, so files may nest, cross, touch or lie apart. A
-// sample that's drawn outside it is moved to its edge.
-data Element {
-  xs: [Coordinate; 2],
-  ys: [Coordinate; 2],
-  has_channel: [Bool; 3],
-  drawn: List<Drawn>,
-}
-
-// Has the test run twice: with the samples as they were drawn, and with all of them as points.
-fn thick_or_not(take elements: [Element; 3]) -> [Element; 3] {
-  if each(true, false) { return elements }
-  for edit element in elements {
-    for edit sample in element.drawn { sample.thickness = 0 }
-  }
-
-  elements
-}
-
-data Edges { left: Int, top: Int, right: Int, bottom: Int }
-
-fn edges_of(elements: [Element]) -> Edges {
-  xs = elements.flat_map(element => element.xs.map(x => Int(x))).sorted()
-  ys = elements.flat_map(element => element.ys.map(y => Int(y))).sorted()
-  Edges { left: xs[0], top: ys[0], right: xs[xs.size - 1], bottom: ys[ys.size - 1] }
-}
-
-fn Edges.line(self) -> Text { "rectangle {@left} {@top} {@right} {@bottom}\n" }
-
-// One sample's line of text. Lines are ordered by their fields, from first to last.
-data Line { x: Int, y: Int, front: Int, back: Int, halves_opaque: Int, quarters: [Int; 3] }
-
-Line is Ordered
-
-fn Line.is_at(self, x: Int, y: Int) -> Bool { @x == x and @y == y }
-
-fn Line.is_point(self) -> Bool { @front == @back }
-
-fn Line.is_opaque(self) -> Bool { @halves_opaque == 2 }
-
-fn Line.opacity(self) -> F64 { F64(@halves_opaque) / 2.0 }
-
-fn Line.color(self, channel: Int) -> F64 { F64(@quarters[channel]) / 4.0 }
-
-const channel_names = ["B", "G", "R"]
-
-fn Element.lines(self) -> List<Line> {
-  Edges { left, top, right, bottom } = edges_of([self])
-  @drawn.map(sample => {
-    var quarters = [0; 3]
-    for i in 0..3 {
-      if @has_channel[i] { quarters[i] = sample.quarters[i] }
-    }
-
-    front = sample.front - 1
-    Line {
-      x: Int(sample.x).clamp(left, right),
-      y: Int(sample.y).clamp(top, bottom),
-      front,
-      back: front + sample.thickness,
-      halves_opaque: sample.halves_opaque,
-      quarters,
-    }
-  })
-}
-
-// The depth, the opacity and the colors in these channels.
-fn Line.values(self, channels: [Int]) -> Text {
-  depth = if @is_point() { "{@front}" } else { "{@front}:{@back}" }
-  "{depth} {@opacity()}" + channels.map(i => " {@color(i)}").join("")
-}
-
-fn lines_text(lines: [Line], channels: [Int]) -> Text {
-  lines.map(line => "{line.x} {line.y} {line.values(channels)}\n").join("")
-}
-
-fn names_text(channels: [Int]) -> Text { channels.map(i => " {channel_names[i]}").join("") }
-
-fn Element.text(self) -> Text { @text_with(@lines()) }
-
-// The channels are listed backward, to see that they're matched by name.
-fn Element.text_with(self, lines: [Line]) -> Text {
-  channels = [2, 1, 0].filter(i => @has_channel[i])
-  edges_of([self]).line() + "channels{names_text(channels)}\n" + lines_text(lines, channels)
-}
-
-fn channels_of(elements: [Element]) -> List<Int> {
-  [0, 1, 2].filter(i => elements.any(element => element.has_channel[i]))
-}
-
-fn is_discarded(line: Line, all: [Line]) -> Bool {
-  all.any(wall => wall.is_at(line.x, line.y) and wall.is_opaque() and wall.front < line.front)
-}
-
-fn merged_text(elements: [Element]) -> Text {
-  channels = channels_of(elements)
-  all = elements.flat_map(element => element.lines())
-  kept = all.filter(line => not is_discarded(line, all))
-
-  "begin\n"
-    + edges_of(elements).line()
-    + "channels{names_text(channels)}\n# x y depth opacity{names_text(channels)}\n"
-    + lines_text(kept.sorted_by(line => (line.y, line)), channels)
-    + "end\n"
-}
-
-// The elements as images named a, b and c.
-fn images_of(elements: [Element; 3]) -> List<(Text, Text)> {
-  [("a", elements[0].text()), ("b", elements[1].text()), ("c", elements[2].text())]
-}
-
-test "a merge matches the model, in any order and in stages" (drawn: [Element; 3]) with scenarios {
-  elements = thick_or_not(drawn)
-  with_built(images_of(elements), () => {
-    run_quietly("merge a.deep b.deep c.deep -o shot")
-    expect run_command("dump shot") == CommandResult { stdout: merged_text(elements) }
-
-    run_quietly("merge c.deep a.deep -o ca")
-    for inputs in ["c.deep b.deep a.deep", "b.deep c.deep a.deep", "b.deep ca", "shot"] {
-      run_quietly("merge {inputs} -o again")
-      expect bytes_of("again") == bytes_of("shot")
-    }
-  })
-}
-
-// Beyond 16777216 only even numbers are floats, so the large offsets make ties and thin out ranges.
-test "a shift gives the bytes of building with each depth moved" (element: Element) with scenarios {
-  offset = each(0, -1, 16_777_216, -16_777_218)
-  lines = element.lines().map(line => {
-    Line { ..line, front: line.front + offset, back: line.back + offset }
-  })
-
-  with_no_files(() => {
-    build("a", element.text())
-    build("moved", element.text_with(lines))
-    run_quietly("shift a --by {offset} -o shifted")
-    expect bytes_of("shifted") == bytes_of("moved")
-  })
-}
-
-test "what's written builds again from its dump, however its input was stored" (
-  elements: [Element; 3],
-  extra_rows: List<Coordinate>,
-) with scenarios {
-  command = each("merge", "merge b.deep c.deep", "shift --by 0", "shift --by 16777216")
-  Edges { top, bottom, .. } = edges_of([elements[0]])
-  ys = extra_rows.filter(y => top <= y <= bottom).map(y => i32(y))
-  with_built(images_of(elements), () => {
-    built = bytes_of("a.deep")
-    write_file("foreign.deep", deep_file.from_elsewhere(built, ys))
-    for input in ["a", "foreign"] {
-      run_quietly("{command} {input}.deep -o {input}.out")
-      expect_dump_builds_again("{input}.out")
-    }
-
-    expect bytes_of("foreign.out") == bytes_of("a.out")
-  })
-}
-
 // Some of the channels' names could pass for a mark, at the end of a line that's cut.
 test "a dump that's cut at any byte builds to its whole file or is refused" (element: Element)
     with scenarios {
   set_time_limit(120s)
-  text = element.text().replace("B", "begin").replace("G", "end").replace("R", "ending")
+  text = text_of(element).replace("B", "begin").replace("G", "end").replace("R", "ending")
   with_built(smoke_and_actor, () => {
     build("a.deep", text)
     whole = bytes_of("a.deep")
@@ -1093,180 +919,6 @@ test "a dump that's cut at any byte builds to its whole file or is refused" (ele
 
     build("again.deep", dumped)
     expect bytes_of("again.deep") == whole
-  })
-}
-
-fn lines_at(elements: [Element], x: Int, y: Int) -> List<Line> {
-  elements.flat_map(element => element.lines()).filter(line => line.is_at(x, y)).sorted()
-}
-
-data Coat { opacity: F64, color: F64 }
-
-// The stretch from `depth` to the next whole depth.
-fn stretch(lines: [Line], colors: [F64], depth: Int) -> Coat {
-  var density = 0.0, light = 0.0
-  for at, line in lines {
-    if line.is_opaque() or not (line.front <= depth < line.back) { continue }
-    length = F64(line.back - line.front)
-    a = line.opacity()
-    d = -(1.0 - a).ln()
-    density += d / length
-    light += (if a == 0.0 { colors[at] } else { colors[at] * d / a }) / length
-  }
-
-  opacity = 1.0 - (-density).exp()
-  Coat { opacity, color: if density == 0.0 { light } else { light * opacity / density } }
-}
-
-// Returns a pixel's opacity and color, if its lines had these colors. It paints from far to near,
-// which is the opposite way to the program, and discards nothing.
-fn paint(lines: [Line], colors: [F64]) -> Coat {
-  var coats = List<Coat>()
-  for depth in -1..=3 {
-    for at, line in lines {
-      if line.front == depth and (line.is_point() or line.is_opaque()) {
-        coats.push(Coat { opacity: line.opacity(), color: colors[at] })
-      }
-    }
-
-    coats.push(stretch(lines, colors, depth))
-  }
-
-  var total = Coat { opacity: 0.0, color: 0.0 }
-  for coat in reverse coats {
-    total.opacity = coat.opacity + (1.0 - coat.opacity) * total.opacity
-    total.color = coat.color + (1.0 - coat.opacity) * total.color
-  }
-
-  total
-}
-
-// Returns the pixel's opacity, and then its color in each channel.
-fn painted(elements: [Element], x: Int, y: Int) -> List<F64> {
-  lines = lines_at(elements, x, y)
-  totals = [0, 1, 2].map(i => paint(lines, lines.map(line => line.color(i))))
-  [totals[0].opacity] + channels_of(elements).map(i => totals[i].color)
-}
-
-fn millionths(word: Str) -> Int? {
-  (whole, some(places)) = word.cut('.') else return none
-  if places.size == 6 { "{whole}{places}".to_int() } else { none }
-}
-
-// What's printed of a pixel has to match exactly, unless it has a thick sample. Then logarithms
-// come into it, so a number with six places may be 0.000001 out.
-fn expect_line(found: Str, expected: Str, pixel: [Line]) {
-  if pixel.all(line => line.is_point()) { expect found == expected }
-
-  found_words = found.replace(",", " , ").words().map(word => copy word)
-  expected_words = expected.replace(",", " , ").words().map(word => copy word)
-  expect found_words.size == expected_words.size
-  for i, word in found_words {
-    if millionths(word) is some(a) and millionths(expected_words[i]) is some(b) {
-      expect (a - b).abs() <= 1
-    } else {
-      expect word == expected_words[i]
-    }
-  }
-}
-
-test "a merged table matches painting every sample" (drawn: [Element; 3]) with scenarios {
-  elements = thick_or_not(drawn)
-  Edges { left, top, right, bottom } = edges_of(elements)
-  with_built(images_of(elements), () => {
-    run_quietly("merge a.deep b.deep c.deep -o shot")
-    ended = run_command("flatten shot")
-    lines = ended.stdout.lines()
-    expect ended == printed(lines.join("\n"))
-    expect lines[0] == "x,y,opacity{names_text(channels_of(elements)).replace(" ", ",")}"
-
-    var at = 1
-    for y in top..=bottom {
-      for x in left..=right {
-        values = painted(elements, x, y).map(value => value.to_fixed(6)).join(",")
-        expect_line(lines[at], "{x},{y},{values}", lines_at(elements, x, y))
-        at += 1
-      }
-    }
-
-    expect lines.size == at
-  })
-}
-
-fn remark_in_front(line: Line, lines: [Line]) -> Text {
-  wall = lines.find_where(other => other.is_opaque()) else return ""
-  if line.back <= lines[wall].front { return "" }
-  " cut off by layer {wall + 1}, but a merge keeps it whole"
-}
-
-// The lines that explain a pixel, with one space between words.
-fn explanation(elements: [Element], x: Int, y: Int) -> List<Text> {
-  var layers = List<(Line, Text)>()
-  for i, name in ["a.deep", "b.deep", "c.deep"] {
-    for line in elements[i].lines() {
-      if line.is_at(x, y) { layers.push((line, name)) }
-    }
-  }
-
-  if layers.is_empty() { return ["pixel ({x}, {y}) has no samples"] }
-  layers.sort()
-  lines = layers.map(((line, _)) => line)
-  channels = channels_of(elements)
-  var expected: List<Text> = [
-    "pixel ({x}, {y}) has {lines.size.with_noun("layer", "layers")}, from near to far",
-    "layer file depth opacity{names_text(channels)} showing",
-  ]
-
-  for at, (line, name) in layers {
-    wall = lines[..at].find_where(nearer => nearer.is_opaque())
-    showing = paint(lines, List.filled_by(lines.size, i => if i == at { 1.0 } else { 0.0 })).color
-    remark = match (wall, is_discarded(line, lines)) {
-      (none, _) => if line.is_opaque() { " opaque" } else { remark_in_front(line, lines) }
-      (some(first), true) => " hidden by layer {first + 1}, so a merge discards it"
-      (some(first), false) =>
-        " covered by layer {first + 1}, but level with it, so a merge keeps it"
-    }
-
-    expected.push("{at + 1} {name} {line.values(channels)} {showing.to_fixed(6)}{remark}")
-  }
-
-  totals = painted(elements, x, y).map(value => value.to_fixed(6))
-  var summary = "flattened: opacity {totals[0]}"
-  for i, channel in channels { summary += ", {channel_names[channel]} {totals[i + 1]}" }
-  expected + [summary]
-}
-
-test "every pixel is explained as the model says, in either order" (drawn: [Element; 3])
-    with scenarios {
-  elements = thick_or_not(drawn)
-  Edges { left, top, right, bottom } = edges_of(elements)
-  with_built(images_of(elements), () => {
-    for y in top..=bottom {
-      for x in left..=right {
-        explained = run_command("explain {x} {y} a.deep b.deep c.deep")
-        expect explained.exit_code == 0
-        found = explained.stdout.lines().map(line => line.words().list().join(" "))
-        expected = explanation(elements, x, y)
-        expect found.size == expected.size
-        pixel = lines_at(elements, x, y)
-        for i, line in found { expect_line(line, expected[i], pixel) }
-        expect run_command("explain {x} {y} c.deep b.deep a.deep") == explained
-      }
-    }
-  })
-}
-
-test "the last line of explain has just the numbers that flatten prints" (drawn: [Element; 3])
-    with scenarios {
-  with_built(images_of(drawn), () => {
-    run_quietly("merge a.deep b.deep c.deep -o shot")
-    table = run_command("flatten shot --skip-empty").stdout
-    lines = table.lines().map(line => line.split(',').list())
-    for cells in lines[1..] {
-      named = List.filled_by(cells.size, i => "{lines[0][i]} {cells[i]}")
-      expect run_command("explain {cells[0]} {cells[1]} a.deep b.deep c.deep").stdout
-        .ends_with("flattened: {named[2..].join(", ")}\n")
-    }
   })
 }
 
