@@ -1,19 +1,10 @@
 // These tests run the real main on a simulated machine.
 import codec
-import file_details
-import sim
-import system
-import tasks
-import unix
-import server/scenarios {
-  CommandResult, check_all_or_nothing, check_concurrent, main_host, read_file, read_file_bytes,
-  run_command, start_command, write_file,
-}
+import server/scenarios { read_file, read_file_bytes, run_command, write_file }
 import ./end_to_end/helpers {
   all_files, build, bytes_of, expect_cut_short, expect_dump_builds_again, printed, refused,
   run_quietly, smoke, smoke_and_actor, three_rows, with_built, with_no_files,
 }
-import ./end_to_end/model { Element, Few, text_of }
 
 test "two elements are built, explained, merged and flattened" with scenarios {
   wisps = """
@@ -202,12 +193,6 @@ test "a build won't overwrite its text" with scenarios {
   })
 }
 
-test "whatever fails, a build leaves the old file or the new one" with scenarios {
-  with_built(smoke_and_actor, () => check_all_or_nothing("build actor.txt -o smoke.deep", reads: [
-    "dump smoke.deep",
-  ]))
-}
-
 test "a missing file, the wrong kind of file, and a wrong command line" with scenarios {
   with_built(smoke_and_actor, () => {
     expect run_command("dump x") == refused("\"x\": no such file or folder")
@@ -263,20 +248,6 @@ test "a merge won't overwrite an input, and needs at least one" with scenarios {
     expect run_command("merge smoke.deep actor.deep -o actor.deep")
       == refused("\"actor.deep\": the output can't be one of the inputs")
     expect run_command("merge -o shot.deep").exit_code == 2
-  })
-}
-
-test "whatever fails, a merge leaves the old file or the new one" with scenarios {
-  with_built(smoke_and_actor, () => {
-    run_quietly("merge smoke.deep -o shot.deep")
-    check_all_or_nothing("merge smoke.deep actor.deep -o shot.deep", reads: ["dump shot.deep"])
-  })
-}
-
-test "a merge beside another command acts as if one ran after the other" with scenarios {
-  other = each("build smoke.txt -o actor.deep", "merge smoke.deep -o shot.deep")
-  with_built(smoke_and_actor, () => {
-    check_concurrent("merge smoke.deep actor.deep -o shot.deep", other, reads: ["dump shot.deep"])
   })
 }
 
@@ -636,332 +607,9 @@ test "a shift won't overwrite its input, which has to be a deep file" with scena
   })
 }
 
-test "whatever fails, a shift leaves the old file or the new one" with scenarios {
-  with_built(smoke_and_actor, () => {
-    check_all_or_nothing("shift actor.deep --by 1 -o smoke.deep", reads: ["dump smoke.deep"])
-  })
-}
-
-test "a shift beside another command acts as if one ran after the other" with scenarios {
-  other = each("build smoke.txt -o actor.deep", "shift smoke.deep --by 2 -o shot.deep")
-  with_built(smoke_and_actor, () => {
-    check_concurrent("shift actor.deep --by 1 -o shot.deep", other, reads: ["dump shot.deep"])
-  })
-}
-
 test "the help lists shift and its offset" with scenarios {
   with_no_files(() => {
     expect run_command("--help").stdout.contains("shift FILE")
     expect run_command("shift --help").stdout.contains("--by OFFSET")
-  })
-}
-
-// ## When a command fails
-
-test "whatever fails, flatten leaves the old table or the new one" with scenarios {
-  with_built(smoke_and_actor, () => {
-    if each(true, false) { write_file("shot.csv", "an old table") }
-    check_all_or_nothing("flatten actor.deep -o shot.csv")
-  })
-}
-
-test "a table that takes several writes is saved all or nothing too" with scenarios {
-  with_no_files(() => {
-    text = "rectangle 0 0 4999 1\nchannels R\n4999 1 1 1 1"
-    build("wide", text)
-    write_file("wide.csv", "an old table")
-    check_all_or_nothing("flatten wide -o wide.csv")
-  })
-}
-
-const saving_commands = [
-  "build smoke.txt",
-  "merge smoke.deep actor.deep",
-  "shift actor.deep --by 1",
-  "flatten actor.deep",
-]
-
-test "a full disk is reported, and leaves every file as it was" with scenarios {
-  command = each(saving_commands)
-  with_built(smoke_and_actor, () => {
-    if each(true, false) { write_file("shot", "an old output") }
-    main_host().edit_disk(disk => { disk.free_bytes = 20 })
-    before = all_files()
-    expect run_command("{command} -o shot") == refused("\"shot\": the disk is full")
-    expect all_files() == before
-  })
-}
-
-test "a command that's asked to stop does so, and leaves no unfinished file" with scenarios {
-  command = "{each(saving_commands)} -o shot"
-  signal: unix.SignalKind = each(:int, :term, :hup)
-  with_built(smoke_and_actor, () => {
-    run_quietly(command)
-    finished = all_files()
-    for operation in 1..=60 {
-      write_file("shot", "an old output")
-      before = all_files()
-      running = start_command(command)
-      (exit_code, sent) = sim.pause_at_file_operation(
-        operation,
-        1m,
-        () => running.wait_for_exit(1m),
-        _ => running.signal(signal),
-      )
-      expect all_files() == finished or (all_files() == before and exit_code == signal.exit_code())
-      if operation == 60 { expect sent is none }  // So no operation was left out.
-    }
-  })
-}
-
-// Flips a bit of the last number in the row that the file's table lists at `index`.
-fn damage_row(path: Str, index: Int) {
-  var contents = bytes_of(path)
-  table_start = Int(contents.load_le64(contents.size - 8))
-  next_entry = table_start + 12 * (index + 1)
-  is_last = next_entry == contents.size - 12
-  row_end = if is_last { table_start } else { Int(contents.load_le64(next_entry + 4)) }
-  contents[row_end - 8] ^= 1
-  write_file(path, contents)
-}
-
-test "damage in the last row stops a command, and leaves every file as it was" with scenarios {
-  command = each(
-    "merge smoke.deep actor.deep -o shot",
-    "shift actor.deep --by 1 -o shot",
-    "flatten actor.deep -o shot",
-    "flatten actor.deep --skip-empty -o shot",
-    "explain 0 1 smoke.deep actor.deep",
-  )
-  with_built(smoke_and_actor, () => {
-    damage_row("actor.deep", 1)
-    if each(true, false) { write_file("shot", "an old output") }
-    before = all_files()
-    expect run_command(command)
-      == refused("\"actor.deep\": row 1 is damaged: its checksum is wrong")
-    expect all_files() == before
-  })
-}
-
-test "a command that's printing fails at a damaged row, and prints none of it" with scenarios {
-  command = each("dump", "flatten")
-  with_built(smoke_and_actor, () => {
-    whole = run_command("{command} actor.deep").stdout
-    damage_row("actor.deep", 1)
-    ended = run_command("{command} actor.deep")
-    expect ended.exit_code == 1 and ended.stderr.contains("row 1 is damaged")
-    expect whole.starts_with(ended.stdout)
-    expect not ended.stdout.contains("0.75")
-  })
-}
-
-// ## When a dump is cut short
-
-test "a dump that stopped at a damaged row isn't built over its file" with scenarios {
-  with_built(smoke_and_actor, () => {
-    build("a.deep", three_rows)
-    damage_row("a.deep", 1)
-    dumped = run_command("dump a.deep")
-    expect dumped.exit_code == 1
-    expect_cut_short(dumped.stdout)
-    expect run_command("explain 0 2 a.deep").stdout.contains("R 0.750000")
-  })
-}
-
-test "a dump that has lost its last two bytes isn't built" with scenarios {
-  with_built(smoke_and_actor, () => {
-    build("a.deep", three_rows)
-    text = run_command("dump a.deep").stdout
-    expect_cut_short(text[..text.size - 2])
-  })
-}
-
-// The text has to build to the whole file, or else be refused with no file changed.
-fn expect_whole_or_refused(text: Str, whole: [u8]) {
-  write_file("out", "an old output")
-  before = all_files()
-  ended = run_command("build - -o out", input: text)
-  if ended.exit_code == 0 {
-    expect bytes_of("out") == whole
-  } else {
-    expect ended.exit_code == 1 and all_files() == before
-  }
-}
-
-type Mishap = killed | read_fails | input_is_emptied
-
-test "a dump that's stopped at any point builds to its whole file or is refused" with scenarios {
-  mishap = each(Mishap.all)
-  with_built(smoke_and_actor, () => {
-    build("a.deep", three_rows)
-    whole = bytes_of("a.deep")
-    var operation = 1, stops = 0
-    loop {
-      write_file("in", whole)
-      running = start_command("dump in")
-      (exit_code, some(_)) = sim.pause_at_file_operation(
-        operation,
-        1m,
-        () => running.wait_for_exit(1m),
-        _ => match mishap {
-          :killed => running.signal(:kill)
-          :read_fails => main_host().edit_disk(disk => { disk.failing_calls = [0] })
-          :input_is_emptied => rewrite_input([])
-        },
-      ) else break
-
-      expect_whole_or_refused(running.stdout(), whole)
-      if exit_code != 0 and running.stdout().contains("0.125") { stops += 1 }
-      operation += 1
-    }
-
-    expect stops > 0  // So some dumps stopped after their first row.
-  })
-}
-
-test "a dump of a file with any row damaged is refused" with scenarios {
-  index = each(0..3)
-  with_built(smoke_and_actor, () => {
-    build("a.deep", three_rows)
-    damage_row("a.deep", index)
-    expect_cut_short(run_command("dump a.deep").stdout)
-  })
-}
-
-// ## When another program rewrites an input
-
-// One take of a shot. The comment is so long that the text takes several reads.
-fn take_text(red: Int, bottom: Int) -> Text {
-  "rectangle 0 0 0 {bottom}\nchannels R\n0 0 5 1 {red}\n{"#".repeat(70_000)}\n"
-    + List.filled_by(bottom, above => "0 {above + 1} 5 1 {red}\n").join("")
-}
-
-// Returns the input that gives this text to the command.
-fn input_for(command: Str, text: Str) -> List<u8> {
-  if command.starts_with("build") { return text.bytes }
-  build("take", text)
-  bytes_of("take")
-}
-
-// Writes over the file in place, as `cp` does.
-fn rewrite_input(contents: [u8], keeps_time: Bool = false) {
-  _ = tasks.sleep(1s)
-  main_host().edit_disk(disk => disk.write_file("in", contents))
-  if keeps_time {
-    time = system.FileTime.of(Moment.epoch())
-    main_host()
-      .run_function(() => file_details.set_times("in", time, time) catch e { panic("{e}") })
-  }
-}
-
-// Returns how the command ended, and what its output file then holds.
-fn outcome_of(command: Str) -> (CommandResult, List<u8>?) {
-  write_file("out", "an old output")
-  (run_command(command), read_file_bytes("out"))
-}
-
-test "a command uses one take of a rewritten input, or says that it changed" with scenarios {
-  command = each(
-    "build in -o out",
-    "merge in -o out",
-    "merge smoke.deep in -o out",
-    "shift in --by 1 -o out",
-    "flatten in -o out",
-    "flatten in --skip-empty",
-    "dump in",
-    "explain 0 1 in in",
-  )
-
-  // A disk with a coarse clock may keep the time, and then only the size shows the change.
-  (first_bottom, retake_bottom, keeps_time) =
-    each((1, 1, false), (1, 2, false), (1, 2, true), (2, 1, true))
-  with_built(smoke_and_actor, () => {
-    // Each row that both takes have is in the same place in both.
-    first = input_for(command, take_text(red: 1, bottom: first_bottom))
-    retake = input_for(command, take_text(red: 2, bottom: retake_bottom))
-    rewrite_input(retake, keeps_time)
-    of_retake = outcome_of(command)
-    rewrite_input(first, keeps_time)
-    of_first = outcome_of(command)
-
-    var operation = 1
-    while sim.pause_at_file_operation(
-      operation,
-      1m,
-      () => outcome_of(command),
-      _ => rewrite_input(retake, keeps_time),
-    ) is (outcome, some(_)) {
-      if outcome != of_first and outcome != of_retake {
-        (ended, saved) = outcome
-        expect ended.stderr == "deepmerge: \"in\": it has changed since it was read\n"
-        expect ended.exit_code == 1 and of_first.0.stdout.starts_with(ended.stdout)
-        expect saved == copy "an old output".bytes
-      }
-
-      rewrite_input(first, keeps_time)
-      operation += 1
-    }
-
-    expect operation > 1
-  })
-}
-
-// Some of the channels' names could pass for a mark, at the end of a line that's cut.
-test "a dump that's cut at any byte builds to its whole file or is refused" (element: Element)
-    with scenarios {
-  set_time_limit(120s)
-  text = text_of(element).replace("B", "begin").replace("G", "end").replace("R", "ending")
-  with_built(smoke_and_actor, () => {
-    build("a.deep", text)
-    whole = bytes_of("a.deep")
-    dumped = run_command("dump a.deep").stdout
-    for size in 0..dumped.size { expect_whole_or_refused(dumped[..size], whole) }
-
-    build("again.deep", dumped)
-    expect bytes_of("again.deep") == whole
-  })
-}
-
-// ## Samples that aren't used
-
-const smoke_size = 200
-
-// Returns how many more bytes the command allocates when the file smoke has its samples, in pixel
-// (x, 0), than when it has none. A wall hides them, and the file crowd has this many channels.
-fn cost_of_smoke(command: Str, x: Int, thickness: Int, wall_file: Str, channel_count: Size) -> Int {
-  crowd_channels = List.filled_by(channel_count, i => "c{i}")
-  costs = [0, smoke_size].map(size => {
-    for name in ["smoke", "card", "crowd"] {
-      channels: List<Text> = if name == "crowd" { crowd_channels } else { ["R"] }
-      color = " 1".repeat(channels.size)
-      var text = "rectangle -3 0 3 0\nchannels {channels.join(" ")}\n0 0 -2 0.5{color}\n"
-      if name == wall_file { text += "{x} 0 -1:{thickness - 1} 1{color}\n" }
-      if name == "smoke" {
-        for depth in 0..size { text += "{x} 0 {depth}:{depth + thickness} 0.5{color}\n" }
-      }
-
-      build("{name}", text)
-    }
-
-    sim.bytes_allocated(() => { expect run_command(command).exit_code == 0 })
-  })
-
-  costs[1] - costs[0]
-}
-
-test "a sample that isn't used costs the same beside any number of channels" (
-  is_on_left: Bool,
-  thickness: Few,
-  first_file: Few,
-  wall_file: Few,
-) with scenarios {
-  x = if is_on_left { -1 } else { 1 }
-  files = [0, 1, 2].map(i => ["smoke", "card", "crowd"][(first_file + i) % 3])
-  command = "{each("merge -o shot", "explain 0 0")} {files.join(" ")}"
-  with_no_files(() => {
-    costs = [1, 200].map(count => cost_of_smoke(command, x, thickness, files[wall_file], count))
-
-    // Giving the smoke those channels would take four times this much.
-    expect costs[1] - costs[0] < smoke_size * 200
   })
 }

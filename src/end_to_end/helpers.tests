@@ -1,4 +1,7 @@
 // What the tests in this folder share. They all run the real main on a simulated machine.
+import file_details
+import system
+import tasks
 import server/scenarios { CommandResult, main_host, read_file_bytes, run_command, write_file }
 import /src/main as program
 
@@ -40,9 +43,33 @@ pub fn with_built(images: [(Text, Text)], scene: fn()) {
   })
 }
 
+// ## Files
+
 pub fn all_files() -> Map<Text, List<u8>> { main_host().edit_disk(disk => copy disk.files) }
 
 pub fn bytes_of(path: Str) -> List<u8> { read_file_bytes(path) else panic("{path} is missing") }
+
+// Flips a bit of the last number in the row that the file's table lists at `index`.
+pub fn damage_row(path: Str, index: Int) {
+  var contents = bytes_of(path)
+  table_start = Int(contents.load_le64(contents.size - 8))
+  next_entry = table_start + 12 * (index + 1)
+  is_last = next_entry == contents.size - 12
+  row_end = if is_last { table_start } else { Int(contents.load_le64(next_entry + 4)) }
+  contents[row_end - 8] ^= 1
+  write_file(path, contents)
+}
+
+// Writes over the file in place, as `cp` does.
+pub fn rewrite(path: Path, contents: [u8], keeps_time: Bool = false) {
+  _ = tasks.sleep(1s)
+  main_host().edit_disk(disk => disk.write_file(path.display(), contents))
+  if keeps_time {
+    time = system.FileTime.of(Moment.epoch())
+    main_host()
+      .run_function(() => file_details.set_times(path, time, time) catch e { panic("{e}") })
+  }
+}
 
 // ## Commands
 
