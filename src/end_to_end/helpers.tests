@@ -25,6 +25,34 @@ const actor = """
 
 pub const smoke_and_actor: List<(Text, Text)> = [("smoke", smoke), ("actor", actor)]
 
+const thick_smoke = """
+  rectangle 0 0 4 0
+  channels R
+  0 0 16:18 0.5 0.5
+  0 0 10:20 0.75 0.75
+  1 0 10:20 0.75 0.75
+  2 0 -2:6 0 1
+  3 0 5:9 1 1
+  4 0 0:4 1e-30 1
+  """
+
+const thick_actor = """
+  rectangle 0 0 4 0
+  channels G
+  0 0 15 1 1
+  1 0 15:25 0.75 0.75
+  2 0 0 0.5 0.5
+  3 0 7 0.5 0.5
+  3 0 5:12 0.25 0.25
+  3 0 5:5 0.5 0.5
+  4 0 1 1 1
+  """
+
+pub const thick_smoke_and_actor: List<(Text, Text)> = [
+  ("smoke", thick_smoke),
+  ("actor", thick_actor),
+]
+
 pub const three_rows = "rectangle 0 0 0 2\nchannels R\n0 0 5 1 0.125\n0 1 5 1 0.25\n0 2 5 1 0.75\n"
 
 // ## Machines
