@@ -2,47 +2,34 @@
 import error
 import io
 import sockets { Signals }
-import system { Stdin }
 import tasks
 import ./deep_file { Reader }
 import ./explaining { Layer }
 import ./flattening
 import ./headers { Rectangle }
+import ./input_safety { refuse_to_overwrite, refuse_to_overwrite_standard_input }
 import ./merging
 import ./numbers { Number }
 import ./shifting
+import ./standard_streams { standard_output }
+import ./steady_file
 import ./text_format { Image }
 
 // Reads standard input if there's no `source`.
 pub fn build(source: Path?, out: Path) {
   if source is some(path) {
     refuse_to_overwrite([path], out)
-  } else if is_standard_input(out) {
-    fail output_is_input(out)
+  } else {
+    refuse_to_overwrite_standard_input(out)
   }
 
-  image = text_format.parse(read_text(source).utf8_lossy())
+  image = text_format.parse(steady_file.read_whole(source).utf8_lossy())
   save(out, add => write_image(image, add))
 }
 
 fn write_image(image: Image, add: fn([u8]) fails io.Error) {
   ys = image.rows.map(row => row.0)
   deep_file.write(image.header, ys, add, y => image.rows[ys.partition_point(above => above < y)].1)
-}
-
-// `read_all` reads a file again if it's rewritten meanwhile. An io.Reader doesn't, and nor does
-// `io.read` if the file has grown.
-fn read_text(source: Path?) -> List<u8> {
-  if source is some(path) { return io.open(path).read_all() }
-  if io.open_stdin() is some(file) { file.read_all() } else { read_stream() }
-}
-
-// Standard input may still be a file, if it's open for writing too or has been partly read.
-fn read_stream() -> List<u8> {
-  before = standard_input_file()
-  text = io.read_stdin()
-  if standard_input_file() != before { fail io.error(standard_input, :changed) }
-  text
 }
 
 // Holds only one row of samples in memory at a time.
@@ -155,47 +142,4 @@ fn save<E>(out: Path?, fill: fn(fn([u8]) fails io.Error) fails E | io.Error) {
   })
 
   if received is some(signal) { Signals.exit_with_signal(signal) }
-}
-
-// After `>> FILE`, printing would add to that file.
-const standard_output: Path = "/dev/stdout"
-const standard_error: Path = "/dev/stderr"
-
-const standard_input: Path = "/dev/stdin"
-
-fn refuse_to_overwrite(inputs: [Path], out: Path) {
-  claim if succeeds {
-    every input in inputs { io.is_same_file(input, out) returned false }
-  }
-
-  for input in inputs {
-    if io.is_same_file(input, out) { fail output_is_input(out) }
-  }
-}
-
-// After `< FILE`, standard input is that file. `stat_file` only knows of one that can be read
-// again.
-fn standard_input_file() -> io.Stat? {
-  if Stdin.stat_file() is :ok(file) { return file }
-  input = try io.stat(standard_input)
-  if input.kind == :file { input } else { none }
-}
-
-fn is_standard_input(path: Path) -> Bool {
-  standard_input_file() is some(input) and io.stat(path) is some(file) and input.is_same_file(file)
-}
-
-// After `2>> FILE`, any message would add to that file. An input that's none is standard input.
-pub fn receives_messages(input: Path?) -> Bool {
-  // A terminal may be both. A path that can't be looked at is reported when it's opened.
-  (io.stat(standard_error)?.kind == :file and match input {
-    some(path) => io.is_same_file(path, standard_error)
-    none => is_standard_input(standard_error)
-  }) catch _ {
-    false
-  }
-}
-
-fn output_is_input(out: Path) -> error.Error {
-  error.other("{out}: the output can't be one of the inputs")
 }

@@ -3,6 +3,7 @@ import cli
 import io
 import ./commands
 import ./deep_file
+import ./input_safety
 import ./numbers { Number }
 
 // Builds, merges and inspects deep pixel files, which hold many depth samples for each pixel.
@@ -90,7 +91,7 @@ fn main() -> u8 {
   command = cli.read<Command>("deepmerge") catch e { return cli.report(e) }
 
   // This refusal is silent, since saying why would damage the input.
-  if inputs_of(command).any(input => commands.receives_messages(input)) { return 1 }
+  if inputs_of(command).any(input => input_safety.receives_messages(input)) { return 1 }
 
   run(command) catch e { return io.report(1, "deepmerge: {e}") }
   0

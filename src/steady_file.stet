@@ -1,7 +1,29 @@
-// A file that's read in pieces, which all have to come from one version of it. Checksums can't see
-// to that, since each row of a file that has been rendered again is as good as the old one.
+// Reads just one version of an input, even if another program rewrites it meanwhile.
 import io
+import ./standard_streams { standard_input, standard_input_file }
 
+// ## Reading it whole
+
+// Reads standard input if there's no `source`.
+pub fn read_whole(source: Path?) -> List<u8> {
+  // `read_all` reads a file again if it's rewritten meanwhile. An io.Reader doesn't, and nor does
+  // `io.read` if the file has grown.
+  if source is some(path) { return io.open(path).read_all() }
+  if io.open_stdin() is some(file) { file.read_all() } else { read_stream() }
+}
+
+// Standard input may still be a file, if it's open for writing too or has been partly read.
+fn read_stream() -> List<u8> {
+  before = standard_input_file()
+  text = io.read_stdin()
+  if standard_input_file() != before { fail io.error(standard_input, :changed) }
+  text
+}
+
+// ## Reading it in pieces
+
+// A file whose pieces all have to come from one version of it. Checksums can't see to that, since
+// each row of a file that has been rendered again is as good as the old one.
 pub type SteadyFile { file: io.File, opened: io.Stat }
 
 pub fn open(path: Path) -> SteadyFile {
