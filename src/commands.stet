@@ -3,9 +3,9 @@ import error
 import io
 import sockets { Signals }
 import tasks
+import ./color_table
 import ./deep_file { Reader }
 import ./explaining { Layer }
-import ./flattening
 import ./headers { Rectangle }
 import ./input_safety { refuse_to_overwrite, refuse_to_overwrite_standard_input }
 import ./merging
@@ -94,20 +94,7 @@ pub fn explain(x: i32, y: i32, inputs: [Path]) {
 pub fn flatten(input: Path, out: Path?, skip_empty: Bool) {
   refuse_to_overwrite([input], out else standard_output)
   reader = deep_file.open(input)
-  header = reader.header
-
-  save(out, add => {
-    add(flattening.column_names(header))
-    if skip_empty {
-      for y in reader.ys() {
-        flattening.write_row(header, y, reader.row(y), skip_empty, add)
-      }
-    } else {
-      for y in header.rectangle.top..=header.rectangle.bottom {
-        flattening.write_row(header, y, reader.row(y), skip_empty, add)
-      }
-    }
-  })
+  save(out, add => color_table.write(reader, skip_empty, add))
 }
 
 pub fn dump(path: Path) {

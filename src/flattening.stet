@@ -1,6 +1,4 @@
 // Flattens deep pixels to one color each, by adding up what shows of each sample.
-import io
-import ./headers { Header }
 import ./numbers { Number, Opacity }
 import ./rows { Row, Sample }
 import ./showing { shares_of }
@@ -144,57 +142,6 @@ pub proof fn discarding_changes_nothing(
 pub fn six_places(value: F64) -> Text {
   text = value.to_fixed(6)
   if text == "-0.000000" { "0.000000" } else { text }
-}
-
-// ## The table, as CSV
-
-pub fn column_names(header: Header) -> Text {
-  "x,y,opacity" + header.channels.map(name => ",{name}").join("") + "\n"
-}
-
-// Passes `add` a line for each pixel in the row, or with `skip_empty`, for each that has samples.
-pub fn write_row(header: Header, y: i32, row: Row, skip_empty: Bool, add: fn([u8]) fails io.Error) {
-  empty = cells([], header.channels.size)
-  var batch = Batch { y }, next_x = Int(header.rectangle.left)
-  for pixel in row.samples.chunks_by(sample => sample.x) {
-    x = Int(pixel[0].x)
-    if not skip_empty {
-      for empty_x in next_x..x { batch.push(empty_x, empty, 0, add) }
-    }
-
-    batch.push(x, cells(pixel, header.channels.size), pixel.size, add)
-    next_x = x + 1
-  }
-
-  if not skip_empty {
-    for empty_x in next_x..=Int(header.rectangle.right) { batch.push(empty_x, empty, 0, add) }
-  }
-
-  add(batch.lines)
-}
-
-// A save looks for a signal after each piece. That would slow it down if each line were a piece, so
-// lines are passed on in batches, which take a few milliseconds to fill.
-type Batch { y: i32, lines: Text = "", sample_count: Int = 0 }
-
-const batch_bytes = 16_384
-const batch_samples = 1000
-
-fn Batch.push(edit self, x: Int, values: Str, sample_count: Size, add: fn([u8]) fails io.Error) {
-  @lines.add("{x},{@y},{values}\n")
-  @sample_count += sample_count
-  if @lines.size >= batch_bytes or @sample_count >= batch_samples {
-    add(@lines)
-    @lines.clear()
-    @sample_count = 0
-  }
-}
-
-fn cells(pixel: [Sample], channel_count: Size) -> Text {
-  composite = flattened(pixel, channel_count)
-  var text = six_places(composite.opacity())
-  for value in composite.color { text.add(",{six_places(value)}") }
-  text
 }
 
 // ## Lemmas

@@ -1,3 +1,5 @@
+import ./color_table { cells }
+
 fn sample(depth: Number, opacity: Opacity, red: Number) -> Sample {
   Sample { x: 0, front: depth, back: depth, opacity, color: [red] }
 }
@@ -66,31 +68,4 @@ test "discarding changes no bit of a pixel with thick samples" (
 ) {
   samples = drawn.map(((a, b, opacity, red)) => thick(a, b, opacity, red))
   expect flattened(rows.merge(samples).samples, 1) == composite_of(Row(samples).samples, 1)
-}
-
-// ## Pieces
-
-type Column = Int where 0 <= it <= 5000
-type SampleCount = Int where 0 <= it <= 1500
-
-// A save only notices a signal between pieces.
-test "a piece takes little work, apart from its last pixel" (pixels: [(Column, SampleCount); 5]) {
-  header = Header(headers.Rectangle { left: 0, top: 0, right: 5000, bottom: 0 }, ["R"])
-  row = Row(pixels.flat_map(((x, count)) => {
-    List.filled(count, Sample { ..sample(1.0, 0.0, 1.0), x: i32(x) })
-  }))
-
-  var pieces = List<Text>()
-  write_row(header, 0, row, each(true, false), piece => pieces.push(piece.utf8_lossy()))
-  expect not pieces.is_empty()
-
-  var total = 0.0
-  for piece in pieces {
-    // Each pixel's red is the number of its samples.
-    counts = piece.lines().filter_map(line => line.split(',').last()?.to_float())
-    expect counts.size < 1000 and counts.sum() - (counts.last() else 0.0) < 1000.0
-    total += counts.sum()
-  }
-
-  expect total == F64(row.samples.size)
 }
