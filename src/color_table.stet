@@ -4,6 +4,7 @@ import ./deep_file { Reader }
 import ./flattening { flattened, six_places }
 import ./headers { Header }
 import ./rows { Row, Sample }
+import ./saving { Batch }
 
 // Passes the file's whole table to `add`.
 pub fn write(reader: Reader, skip_empty: Bool, add: fn([u8]) fails io.Error) {
@@ -28,39 +29,36 @@ fn column_names(header: Header) -> Text {
 // Passes `add` a line for each pixel in the row, or with `skip_empty`, for each that has samples.
 fn write_row(header: Header, y: i32, row: Row, skip_empty: Bool, add: fn([u8]) fails io.Error) {
   empty = cells([], header.channels.size)
-  var batch = Batch { y }, next_x = Int(header.rectangle.left)
+  var batch = Batch(), next_x = Int(header.rectangle.left)
   for pixel in row.samples.chunks_by(sample => sample.x) {
     x = Int(pixel[0].x)
     if not skip_empty {
-      for empty_x in next_x..x { batch.push(empty_x, empty, 0, add) }
+      for empty_x in next_x..x { add_line(edit batch, empty_x, y, empty, 0, add) }
     }
 
-    batch.push(x, cells(pixel, header.channels.size), pixel.size, add)
+    add_line(edit batch, x, y, cells(pixel, header.channels.size), pixel.size, add)
     next_x = x + 1
   }
 
   if not skip_empty {
-    for empty_x in next_x..=Int(header.rectangle.right) { batch.push(empty_x, empty, 0, add) }
+    for empty_x in next_x..=Int(header.rectangle.right) {
+      add_line(edit batch, empty_x, y, empty, 0, add)
+    }
   }
 
   add(batch.lines)
 }
 
-// A save looks for a signal after each piece. That would slow it down if each line were a piece, so
-// lines are passed on in batches, which take a few milliseconds to fill.
-type Batch { y: i32, lines: Text = "", sample_count: Int = 0 }
-
-const batch_bytes = 16_384
-const batch_samples = 1000
-
-fn Batch.push(edit self, x: Int, values: Str, sample_count: Size, add: fn([u8]) fails io.Error) {
-  @lines.add("{x},{@y},{values}\n")
-  @sample_count += sample_count
-  if @lines.size >= batch_bytes or @sample_count >= batch_samples {
-    add(@lines)
-    @lines.clear()
-    @sample_count = 0
-  }
+fn add_line(
+  edit batch: Batch,
+  x: Int,
+  y: i32,
+  values: Str,
+  sample_count: Size,
+  add: fn([u8]) fails io.Error,
+) {
+  batch.lines.add("{x},{y},{values}\n")
+  batch.pass_on_if_full(sample_count, add)
 }
 
 // Returns a pixel's opacity and colors, with commas between them.

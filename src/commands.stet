@@ -1,8 +1,6 @@
 // What each command reads and writes.
 import error
 import io
-import sockets { Signals }
-import tasks
 import ./color_table
 import ./deep_file { Reader }
 import ./explaining { Layer }
@@ -10,6 +8,7 @@ import ./headers { Rectangle }
 import ./input_safety { refuse_to_overwrite, refuse_to_overwrite_standard_input }
 import ./merging
 import ./numbers { Number }
+import ./saving { save }
 import ./shifting
 import ./standard_streams { standard_output }
 import ./steady_file
@@ -94,7 +93,10 @@ pub fn explain(x: i32, y: i32, inputs: [Path]) {
 pub fn flatten(input: Path, out: Path?, skip_empty: Bool) {
   refuse_to_overwrite([input], out else standard_output)
   reader = deep_file.open(input)
-  save(out, add => color_table.write(reader, skip_empty, add))
+  match out {
+    some(path) => save(path, add => color_table.write(reader, skip_empty, add))
+    none => io.with_stdout(add => color_table.write(reader, skip_empty, add))
+  }
 }
 
 pub fn dump(path: Path) {
@@ -105,28 +107,4 @@ pub fn dump(path: Path) {
     for y in reader.ys() { add(text_format.row_text(y, reader.row(y))) }
     add(text_format.end_text)
   })
-}
-
-// How long a save may take to stop, before the signal ends it anyway. A file gets longer, to finish
-// an enormous row and remove its unfinished copy. A pipe has no such copy, and may be stuck.
-fn grace_period(out: Path) -> Duration {
-  // A path that can't be looked at is reported when it's saved.
-  found = io.stat(out) catch _ { none }
-  if found is some(output) and output.kind != :file { 1s } else { 5s }
-}
-
-// Prints if there's no `out`. A signal cancels the save, so that its unfinished copy is removed.
-//
-// A signal is only noticed when a piece is added. So `fill` has to add one after each row or slow
-// pixel, even if it's empty, and slow work on the whole image belongs before the save.
-fn save<E>(out: Path?, fill: fn(fn([u8]) fails io.Error) fails E | io.Error) {
-  path = out else return io.with_stdout(fill)
-  (_, received) = sockets.until_signal([:int, :term, :hup], grace_period(path), () => {
-    io.save_or_print(path, add => fill(piece => {
-      add(piece)
-      if not tasks.yield_now() { fail io.error(path, :canceled) }
-    }))
-  })
-
-  if received is some(signal) { Signals.exit_with_signal(signal) }
 }
