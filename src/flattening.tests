@@ -1,4 +1,5 @@
 import ./color_table { cells }
+import ./merging { merged }
 
 fn sample(depth: Number, opacity: Opacity, red: Number) -> Sample {
   Sample { x: 0, front: depth, back: depth, opacity, color: [red] }
@@ -26,7 +27,7 @@ test "a sum may be too large for a 32-bit float, or too small to have a sign" {
 
 test "discarding hidden samples doesn't change the color" (drawn: List<(Number, Opacity, Number)>) {
   samples = drawn.map(((depth, opacity, red)) => sample(depth, opacity, red))
-  expect cells(rows.merge(samples).samples, 1) == cells(Row(samples).samples, 1)
+  expect cells(merged(samples).samples, 1) == cells(Row(samples).samples, 1)
 }
 
 test "mixing points just stacks them" (drawn: List<(Number, Opacity, Number)>) {
@@ -67,5 +68,5 @@ test "discarding changes no bit of a pixel with thick samples" (
   drawn: List<(Number, Number, Opacity, Number)>,
 ) {
   samples = drawn.map(((a, b, opacity, red)) => thick(a, b, opacity, red))
-  expect flattened(rows.merge(samples).samples, 1) == composite_of(Row(samples).samples, 1)
+  expect flattened(merged(samples).samples, 1) == composite_of(Row(samples).samples, 1)
 }
