@@ -1,7 +1,7 @@
 // Describes one pixel's layers: their order, what each adds, and which a merge would discard.
 import unicode
 import ./flattening { Composite, six_places }
-import ./rows { Sample }
+import ./rows { Sample, Walls }
 import ./showing
 import ./text_format
 
@@ -69,13 +69,18 @@ fn judge(edit layers: List<Layer>) -> List<Fate> {
   }
 
   wall = layers.find_where(layer => layer.sample.is_opaque()) else layers.size
+
+  // The first opaque layer is the nearest, so it hides all that any other does.
+  var walls = Walls()
+  if wall < layers.size { walls.add([layers[wall].sample]) }
+
   List.filled_by(layers.size, at => {
     if at < wall {
       is_cut_off = wall < layers.size and layers[at].sample.back > layers[wall].sample.front
       if is_cut_off { :cut_off_by(wall) } else { :in_front }
     } else if at == wall {
       :opaque
-    } else if layers[wall].sample.hides(layers[at].sample) {
+    } else if walls.hide(layers[at].sample) {
       :hidden_by(wall)
     } else {
       :level_with(wall)

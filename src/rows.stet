@@ -17,10 +17,6 @@ pub fn Sample.is_opaque(self) -> Bool { @opacity == 1.0 }
 
 pub fn Sample.is_thick(self) -> Bool { @front < @back }
 
-pub fn Sample.hides(self, other: Sample) -> Bool {
-  @x == other.x and @is_opaque() and @front < other.front
-}
-
 // The samples of all the pixels in a row, in one list.
 pub type Row { pub readonly samples: List<Sample> }
   claim @samples.sorted(comes_before)
@@ -67,6 +63,7 @@ pub fn Row.has_thick_sample(self) -> Bool {
   @samples.any(sample => sample.is_thick())
 }
 
+// Claims use this, so that a slip in `Walls` can't change what they say.
 pub spec fn is_hidden(sample: Sample, samples: [Sample]) -> Bool {
   any other in samples {
     other.x == sample.x and other.opacity == 1.0 and other.front < sample.front
@@ -99,6 +96,7 @@ pub fn Walls.add(edit self, samples: [Sample]) {
   }
 }
 
+// This decides both what `merge` discards and what `explain` calls hidden.
 pub fn Walls.hide(self, sample: Sample) -> Bool {
   @fronts.get(sample.x) is some(front) and front < sample.front
 }
