@@ -63,12 +63,7 @@ fn message(problem: Problem) -> LogLine {
   }
 }
 
-// Reads an image, and puts its channels and samples in order. Hidden samples are kept.
-pub fn parse(text: Str) -> Image {
-  // A tool may have added a byte order mark to text that already had one.
-  var lines = Lines { all: lines_of(text.trim_prefix("\u{feff}").trim_prefix("\u{feff}")) }
-  parse_lines(edit lines) catch problem { fail Mistake { line_number: lines.number, problem } }
-}
+// ## Lines and comments
 
 const line_breaks = ascii_set("\r\n")
 
@@ -84,20 +79,6 @@ fn lines_of(text: Str) -> List<Str> {
   lines
 }
 
-type Lines { all: List<Str>, number: Size = 0 }
-
-// Returns the words of the next line that has any.
-fn Lines.next_words(edit self) -> List<Text>? {
-  while @number < @all.size {
-    content = without_comment(@all[@number])
-    @number += 1
-    if not content.is_blank() { return content.words().map(word => copy word) }
-  }
-
-  @number += 1  // Whatever is missing belongs after the last line.
-  none
-}
-
 // A # that doesn't start a word is part of it, as in `1.#QNAN`.
 fn without_comment(line: Str) -> Str {
   first = line.find('#') else return line
@@ -110,41 +91,81 @@ fn without_comment(line: Str) -> Str {
   line
 }
 
-// Leaves just the lines between the marks, if there are any. The marks are checked before those
-// lines, so that a line that's cut in two is reported as a cut.
-fn Lines.strip_marks(edit self) {
-  if @next_words() is not some(["begin"]) {
-    @number = 0
-    return
+// A line that has more than white space and a comment.
+data Line { number: Int, words: List<Text> }
+
+fn Line.mistake(self, problem: Problem) -> Mistake { Mistake { line_number: @number, problem } }
+
+// The lines that are still to be read are `all[at..]`.
+type Lines { all: [Str], at: Size = 0 }
+
+fn Lines.next(edit self) -> Line? {
+  while @at < @all.size {
+    content = without_comment(@all[@at])
+    @at += 1
+    if not content.is_blank() {
+      return Line { number: @at, words: content.words().map(word => copy word) }
+    }
   }
 
-  start = @number
-  end = @all.find_where(line => without_comment(line).words().first() == "end") else {
-    @number = @all.size + 1
-    fail Problem.cut_short
-  }
-
-  @number = end
-  if @next_words() is not some(["end"]) or @next_words() is not none { fail Problem.after_end }
-
-  @all.truncate(end)
-  @number = start
+  none
 }
 
-fn parse_lines(edit lines: Lines) -> Image {
-  lines.strip_marks()
-  rectangle = parse_rectangle(lines.next_words() else fail Problem.no_rectangle)
-  listed = parse_channels(lines.next_words() else fail Problem.no_channels)
+// Whatever is missing belongs after the last line.
+fn Lines.missing(self, problem: Problem) -> Mistake {
+  Mistake { line_number: @all.size + 1, problem }
+}
+
+// ## The marks
+
+// Returns the lines between the marks, or all of them if the text doesn't start with `begin`. This
+// comes before those lines are parsed, so that one that's cut in two is reported as a cut.
+fn between_marks(all: [Str]) -> Lines {
+  var head = Lines { all }
+  if head.next() is not some(Line { words: ["begin"], .. }) { return Lines { all } }
+
+  end_at = all.find_where(line => without_comment(line).words().first() == "end")
+    else fail head.missing(:cut_short)
+
+  // No word may follow `end`, on its own line or on a later one.
+  var tail = Lines { all, at: end_at }
+  if tail.next() is some(end) and end.words.size > 1 { fail end.mistake(:after_end) }
+  if tail.next() is some(later) { fail later.mistake(:after_end) }
+
+  Lines { all: all[..end_at], at: head.at }
+}
+
+// A mark among the samples is refused when its line is reached, so an earlier mistake comes first.
+fn refuse_stray_mark(line: Line) {
+  if line.words is ["begin"] { fail line.mistake(:stray_begin) }
+  if line.words is ["end"] { fail line.mistake(:stray_end) }
+}
+
+// ## Reading
+
+// Reads an image, and puts its channels and samples in order. Hidden samples are kept.
+pub fn parse(text: Str) -> Image {
+  // A tool may have added a byte order mark to text that already had one.
+  all = lines_of(text.trim_prefix("\u{feff}").trim_prefix("\u{feff}"))
+  parse_lines(between_marks(all))
+}
+
+fn parse_lines(take lines: Lines) -> Image {
+  first = lines.next() else fail lines.missing(:no_rectangle)
+  rectangle = parse_rectangle(first.words) catch problem { fail first.mistake(problem) }
+  second = lines.next() else fail lines.missing(:no_channels)
+  listed = parse_channels(second.words) catch problem { fail second.mistake(problem) }
 
   var by_row = Map<i32, List<Sample>>()
-  while lines.next_words() is some(words) {
+  while lines.next() is some(line) {
     invariant every y, samples in by_row {
       rectangle.top <= y <= rectangle.bottom
         and every sample in samples { rectangle.contains(sample.x, y) }
     }
 
-    (y, sample) = parse_sample(words, listed.size)
-    if not rectangle.contains(sample.x, y) { fail Problem.outside(sample.x, y) }
+    refuse_stray_mark(line)
+    (y, sample) = parse_sample(line.words, listed.size) catch problem { fail line.mistake(problem) }
+    if not rectangle.contains(sample.x, y) { fail line.mistake(:outside(sample.x, y)) }
     by_row.get_or_insert(y, []).push(sample)
   }
 
@@ -174,9 +195,6 @@ fn parse_channels(words: [Text]) -> List<Text> {
 }
 
 fn parse_sample(words: [Text], channel_count: Size) -> (i32, Sample) {
-  if words is ["begin"] { fail Problem.stray_begin }
-  if words is ["end"] { fail Problem.stray_end }
-
   expected = 4 + channel_count
   if words.size != expected { fail Problem.wrong_count(expected, words.size) }
 
@@ -204,6 +222,8 @@ fn coordinate(word: Str) -> i32 {
 }
 
 fn number(word: Str) -> Number { numbers.parse(word) else fail Problem.bad_number(word) }
+
+// ## Printing
 
 // Returns the lines that an image starts with.
 pub fn header_text(header: Header) -> Text {

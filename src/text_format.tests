@@ -98,6 +98,11 @@ test "a mark that's out of place is refused" {
   }
 }
 
+test "of a stray mark and another mistake, the first is reported" {
+  expect parse("{unmarked}0 0\nend") fails Mistake { line_number: 4, problem: :wrong_count(5, 2) }
+  expect parse("{unmarked}end\n0 0") fails Mistake { line_number: 4, problem: :stray_end }
+}
+
 test "mistakes in the header" {
   expect complaint(each("", "channels R", "rectangle 0 0 1"))
     == "line 1: expected `rectangle LEFT TOP RIGHT BOTTOM`"
