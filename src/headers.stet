@@ -110,8 +110,6 @@ fn around(a: Rectangle, b: Rectangle) -> Rectangle {
 pub fn with_channels(samples: [Sample], from: [Text], to: [Text]) -> List<Sample> {
   require every sample in samples { sample.color.size == from.size }
 
-  claim result.size == samples.size
-  claim every i, sample in samples { is_rearranged(sample, result[i], from, to) }
   claim identical(result, samples.map(sample => rearranged(sample, from, to)))
 
   // In a merge of many files, most have nothing in any one row.
@@ -141,21 +139,11 @@ fn positions_of(names: [Text]) -> Map<Text, Size> {
   positions
 }
 
+// Only the color changes, and each value goes with its channel's name.
 pub spec fn rearranged(sample: Sample, from: [Text], to: [Text]) -> Sample {
   Sample { ..sample, color: to.map(name => value_in(sample, from, name)) }
 }
 
 spec fn value_in(sample: Sample, channels: [Text], name: Text) -> Number {
   if channels.find(name) is some(at) { sample.color.get(at) else 0.0 } else { 0.0 }
-}
-
-spec fn is_rearranged(was: Sample, now: Sample, from: [Text], to: [Text]) -> Bool {
-  now.x == was.x
-    and now.front == was.front
-    and now.back == was.back
-    and now.opacity == was.opacity
-    and now.color.size == to.size
-    and every i, name in to {
-      now.color.get(i) == if from.find(name) is some(at) { was.color.get(at) } else { some(0.0) }
-    }
 }

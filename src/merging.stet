@@ -162,11 +162,6 @@ fn kept_samples(take part: Part, walls: Walls, channels: [Text]) -> List<Sample>
 
 fn merge_parts(take parts: List<Part>, channels: [Text]) -> Row {
   // A sample is discarded just when some file has a fully opaque one that's strictly nearer.
-  claim is_permutation(
-    result.samples,
-    pooled(old parts, channels).filter(sample => not is_behind_a_wall(sample, old parts)),
-  )
-
   claim result.is_merge_of(pooled(old parts, channels))
 
   proof walls_are_pooled(parts, channels)

@@ -100,7 +100,8 @@ spec fn is_body(bytes: [u8], row: Row, channel_count: Int, has_backs: Bool) -> B
     and any counts: List<Count> { is_laid_out(bytes, counts, row.samples, has_backs) }
 }
 
-// The bytes are this row's, in a file that has this many channels.
+// The bytes are this row's, in a file that has this many channels. This is what `encode` and
+// `decode` promise, and the claims of their helpers are steps toward it.
 pub spec fn stores(bytes: [u8], row: Row, channel_count: Int) -> Bool {
   if rows.are_points(row.samples) { return is_body(bytes, row, channel_count, has_backs: false) }
   bytes.size > 4
@@ -142,12 +143,6 @@ fn encode_body(row: Row, channel_count: u32, has_backs: Bool) -> List<u8> {
   proved require every sample in row.samples { fits(sample, channel_count, has_backs) }
 
   claim is_body(result, row, channel_count, has_backs)
-
-  // The bytes hold the row's counts, and then as many samples as those add up to.
-  spec counts = counts_of(row)
-  claim has_counts(result, counts)
-  claim result.size
-    == 4 + 8 * counts.size + row.samples.size * stored_size(channel_count, has_backs)
 
   var out = counts_bytes(counts_of(row))
   spec start = out
@@ -204,16 +199,6 @@ fn decode_body(bytes: [u8], channel_count: u32, has_backs: Bool) -> Row {
     if is_body(bytes, row, channel_count, has_backs) { succeeds and identical(result, row) }
   }
 
-  // A row is accepted only if the counts in its bytes match its samples, with no bytes left over.
-  claim if succeeds {
-    any counts: List<Count> {
-      has_counts(bytes, counts)
-        and counts_match(counts, result.samples)
-        and bytes.size
-          == 4 + 8 * counts.size + result.samples.size * stored_size(channel_count, has_backs)
-    }
-  }
-
   pixel_count = bytes.le32(0) else fail Damage.bad_counts
   samples_at = 4 + 8 * Int(pixel_count)
   counts = read_counts(bytes.slice(4, samples_at) else fail Damage.bad_counts)
@@ -245,16 +230,7 @@ spec fn are_stored(
 }
 
 fn read_samples(bytes: [u8], counts: [Count], channel_count: u32, has_backs: Bool) -> List<Sample> {
-  claim if succeeds { counts_match(counts, result) }
-  claim if succeeds {
-    bytes.size == result.size * stored_size(channel_count, has_backs)
-  }
-
-  claim if succeeds { bytes == samples_bytes(result, has_backs) }
-  claim if succeeds {
-    every sample in result { fits(sample, channel_count, has_backs) }
-  }
-
+  claim if succeeds { are_stored(bytes, counts, result, channel_count, has_backs) }
   claim every stored: List<Sample> {
     if are_stored(bytes, counts, stored, channel_count, has_backs) {
       succeeds and identical(result, stored)
