@@ -2,7 +2,7 @@
 # Sends signals to each command that saves, for each way that it can work long and write little. This
 # needs Python and 9 GB of memory. Run it in an empty folder, with the built program's path in PROGRAM.
 set -eu
-. "$(dirname "$0")/../test/stopping"
+. "$(dirname "$0")/../test/helpers"
 
 failures=0
 try() {

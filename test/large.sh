@@ -1,10 +1,7 @@
 #!/bin/sh
 # Runs every command on a 1920 x 1080 frame of five million samples, and merges 300 files at once.
 set -eu
-
-expect_equal() {
-  [ "$2" = "$3" ] || { echo "$1: expected '$3', but got '$2'"; exit 1; }
-}
+. "$(dirname "$0")/helpers"
 
 # Smoke at depths 2 and 8 fills the frame, and a wall at depth 5 covers its left half.
 awk 'BEGIN {
@@ -40,8 +37,10 @@ expect_equal shifted "$("$PROGRAM" dump near.deep | grep -cE ' (-2|4) 0.5 0.5 0.
 cmp smoke.deep back.deep
 
 # Damage in the last row is found after nearly all of the output has been written. None of it stays.
-size=$(wc -c < shot.deep)
-printf 'x' | dd of=shot.deep bs=1 seek=$((size - 8 - 4 - 1080 * 12 - 8)) conv=notrunc 2> /dev/null
+# The file ends with a table of 12 bytes for each row, its checksum of 4, and its offset of 8.
+table_start=$(($(wc -c < shot.deep) - 8 - 4 - 1080 * 12))
+last_color=$((table_start - 4 - 4))  # It has four bytes, and so does its row's checksum.
+printf 'x' | dd of=shot.deep bs=1 seek=$last_color conv=notrunc 2> /dev/null
 before=$(cksum shot.csv shot.deep swapped.deep; ls -A)
 for command in 'flatten shot.deep -o shot.csv' 'merge shot.deep -o swapped.deep' \
     'shift shot.deep --by 1 -o swapped.deep'; do

@@ -1,10 +1,7 @@
 #!/bin/sh
 # Rewrites an input in place while the built program is reading it. No output may mix the two takes.
 set -eu
-
-expect_equal() {
-  [ "$2" = "$3" ] || { echo "$1: expected '$3', but got '$2'"; exit 1; }
-}
+. "$(dirname "$0")/helpers"
 
 # Prints the red of each sample in a dump.
 reds() { awk '/^[0-9]/ { print $5 }'; }

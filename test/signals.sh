@@ -1,7 +1,7 @@
 #!/bin/sh
 # Sends signals to saves that work for a long time and write very little.
 set -eu
-. "$(dirname "$0")/stopping"
+. "$(dirname "$0")/helpers"
 
 # Builds fog.deep, which is $1 pixels wide and $2 high, with $3 overlapping samples in each.
 build_fog() {
@@ -22,7 +22,5 @@ expect_to_stop flatten fog.deep --skip-empty
 printf 'rectangle 0 0 9999 9999\nchannels\n' | "$PROGRAM" build - -o vast.deep
 mkfifo pipe
 for reader in /dev/null pipe; do
-  code=0
-  timeout --preserve-status -k 2 0.5 "$PROGRAM" flatten vast.deep -o pipe 3<> $reader 2> err || code=$?
-  [ $code = 143 ] || { echo "a save that was stuck on a pipe ended with $code"; exit 1; }
+  expect_exit 143 timeout --preserve-status -k 2 0.5 "$PROGRAM" flatten vast.deep -o pipe 3<> $reader
 done

@@ -1,13 +1,10 @@
 #!/bin/sh
 # Runs every command on pixels that each have 5,000 overlapping samples.
 set -eu
+. "$(dirname "$0")/helpers"
 
 # Each command needs less than a second of processor time.
 ulimit -t 10
-
-expect_equal() {
-  [ "$2" = "$3" ] || { echo "$1: expected '$3', but got '$2'"; exit 1; }
-}
 
 # The clouds are staggered in the top row and nested in the bottom one, and faint on the left and
 # dense on the right. Each one's red is half its opacity, so each pixel's has to be too.

@@ -1,7 +1,7 @@
 #!/bin/sh
 # Beside a file with 10,000 channels, a sample that isn't used has to cost no more than reading it.
 set -eu
-. "$(dirname "$0")/stopping"
+. "$(dirname "$0")/helpers"
 
 # Builds $4, with $1 points in each pixel, from depth $2 on, whose opacity and red are $3.
 build_frame() {
@@ -29,7 +29,16 @@ ulimit -t 20
 "$PROGRAM" merge smoke.deep wall.deep -o walled.deep
 in_stages=$("$PROGRAM" merge walled.deep crowd.deep -o /dev/stdout | cksum)
 at_once=$("$PROGRAM" merge smoke.deep wall.deep crowd.deep -o /dev/stdout | cksum)
-[ "$at_once" = "$in_stages" ] && [ "${at_once#* }" = 1536827331 ] \
-  || { echo "the checksum and size are $at_once at once, and $in_stages in stages"; exit 1; }
+expect_equal 'checksum and size' "$at_once" "$in_stages"
+
+# The pipes hide the merges' exit codes, so the size shows that they finished and kept just the wall.
+# src/deep_file.stet and src/row_format.stet give the layout.
+names=$(printf 'R%s' "$(seq -f ' c%g' -s '' 0 9999)" | wc -c)
+header=$((16 + names + 4))             # The rectangle, the names and a checksum.
+sample=$((4 + 4 + 10001 * 4))          # A depth, an opacity and each channel's value.
+row=$((4 + 1920 * (8 + sample) + 4))   # A pixel count, each pixel's x, count and sample, and a checksum.
+table=$((20 * 12 + 4))                 # Each row's y and offset, and a checksum.
+whole=$((8 + header + 20 * row + table + 8))  # The signature comes first, and the table's offset last.
+expect_equal size "${at_once#* }" $whole
 
 expect_to_stop merge smoke.deep wall.deep crowd.deep
