@@ -18,7 +18,12 @@ build_fog 200 1 5000
 expect_to_stop flatten fog.deep
 expect_to_stop flatten fog.deep --skip-empty
 
-# Nor may a pipe hold a save up, whether nobody has opened it or nobody reads it.
+# A signal stops a save that would go on for years, while there's still time to clean up.
+printf 'rectangle 0 0 2147483647 2147483647\nchannels\n' | "$PROGRAM" build - -o endless.deep
+expect_exit 143 timeout --preserve-status 2 "$PROGRAM" flatten endless.deep -o /dev/null
+expect_text err 'it was stopped'
+
+# A pipe mustn't hold a save up, whether nobody has opened it or nobody reads it.
 printf 'rectangle 0 0 9999 9999\nchannels\n' | "$PROGRAM" build - -o vast.deep
 mkfifo pipe
 for reader in /dev/null pipe; do

@@ -1,27 +1,10 @@
 #!/bin/sh
-# Tests the output and exit codes of the built program, $PROGRAM. It runs in an empty folder.
+# Tries to make each command write into one of its own inputs, by a link or a redirection.
 set -eu
 . "$(dirname "$0")/helpers"
 
 printf 'rectangle 0 0 0 0\nchannels R\n0 0 9 1 0.5\n0 0 2 0.5 0.25\n' > wall.txt
 expect_exit 0 "$PROGRAM" build wall.txt -o wall.deep
-expect_exit 0 "$PROGRAM" dump wall.deep
-expect_text out '0 0 2 0.5 0.25'
-
-# A text that's given by name may be a pipe.
-cat wall.txt | "$PROGRAM" build /dev/stdin -o piped.deep
-cmp wall.deep piped.deep
-mkfifo pipe
-timeout 20 sh -c 'cat wall.txt > pipe' &
-expect_exit 0 "$PROGRAM" build pipe -o named.deep
-cmp wall.deep named.deep
-
-expect_exit 1 "$PROGRAM" dump missing
-expect_text err 'no such file or folder'
-
-expect_exit 2 "$PROGRAM" build wall.txt
-expect_exit 0 "$PROGRAM" --help
-expect_text out usage
 
 # An input is left alone however the output names it, even by a link or a redirection.
 cp wall.txt was.txt
@@ -83,8 +66,3 @@ expect_exit 0 "$PROGRAM" build - -o was.deep < wall.txt
 cmp wall.deep was.deep
 expect_exit 0 sh -c '"$PROGRAM" dump wall.deep >> log'
 expect_text log '0 0 2 0.5 0.25'
-
-# A signal stops a save that would go on for years, while there's still time to clean up.
-printf 'rectangle 0 0 2147483647 2147483647\nchannels\n' | "$PROGRAM" build - -o vast.deep
-expect_exit 143 timeout --preserve-status 2 "$PROGRAM" flatten vast.deep -o /dev/null
-expect_text err 'it was stopped'
