@@ -27,7 +27,14 @@ fn column_names(header: Header) -> Text {
 }
 
 // Passes `add` a line for each pixel in the row, or with `skip_empty`, for each that has samples.
-fn write_row(header: Header, y: i32, row: Row, skip_empty: Bool, add: fn([u8]) fails io.Error) {
+// It's inline for the sake of tall, narrow images.
+inline fn write_row(
+  header: Header,
+  y: i32,
+  row: Row,
+  skip_empty: Bool,
+  add: fn([u8]) fails io.Error,
+) {
   empty = cells([], header.channels.size)
   var batch = Batch(), next_x = Int(header.rectangle.left)
   for pixel in row.samples.chunks_by(sample => sample.x) {
@@ -49,7 +56,8 @@ fn write_row(header: Header, y: i32, row: Row, skip_empty: Bool, add: fn([u8]) f
   add(batch.lines)
 }
 
-fn add_line(
+// It's inline because a call for each line would slow down a table of empty pixels.
+inline fn add_line(
   edit batch: Batch,
   x: Int,
   y: i32,
