@@ -125,13 +125,16 @@ An output is first written beside its place, as a hidden copy named `.NAME.….s
 or SIGHUP stops a save within two seconds, and leaves the old output and no copy. If the copy was
 already complete, it may become the new output instead.
 
-**The limit** is that a save first finishes the row or pixel that it's on. These may take longer:
-- a pixel with more than about 15,000 overlapping samples, in `flatten`
-- a row with more than about 2 million samples or 200 MB, in the output or in the inputs together
-- a disk that's slow to answer
+**There's a limit to this.** A save only looks for a signal between rows, or between pixels in
+`flatten`, and it may finish up to three of them before it stops. So it can take longer than two seconds
+in these cases:
+- `flatten` meets pixels with more than about 12,000 overlapping samples. When this was measured, a row
+  of such pixels ran on for up to 1.6 seconds with 12,000 in each, 2.5 with 14,000 and 2.75 with 15,000.
+- A row has more than about 2 million samples or 200 MB, in the output or in the inputs together.
+- The disk is slow to answer.
 
-The copy is still removed, unless that takes five seconds or Ctrl-C is pressed again meanwhile. Once it
-has removed the copy, `build` takes about a second for each 50 million samples to free its memory.
+The copy is still removed, unless stopping takes five seconds or Ctrl-C is pressed again meanwhile. Once
+it has removed the copy, `build` takes about a second for each 50 million samples to free its memory.
 
 Other signals, a power cut or running out of memory may leave an unfinished copy. The next save to that
 output removes it. But if saves to one output overlapped when they were killed, a copy may need removing
