@@ -241,7 +241,6 @@ fn read_samples(bytes: [u8], counts: [Count], channel_count: u32, has_backs: Boo
   var samples = List<Sample>(), rest = bytes
   for i, count in counts {
     invariant counts_match(counts[..i], samples)
-    invariant bytes.size == samples.size * sample_size + rest.size
     invariant bytes == samples_bytes(samples, has_backs) + rest
     invariant every stored: List<Sample> {
       if are_stored(bytes, counts, stored, channel_count, has_backs) {
